@@ -1,0 +1,14 @@
+# Notes
+
+## Open questions
+- **May a limit depend on the value as well as the gap?** The spec doesn't say, but a conveyor needs it, since braking over a distance takes off less speed the faster it's going. So there are two calls: one for a fixed amount at each gap, and one for limits that depend on the value. With the second, a highest profile need only exist if a higher value never reaches less far than a lower one. That can't be checked, so it's the caller's promise. Rules 1 and 2 don't rest on it.
+- **May a limit force the value to move,** as a negative rise would? The spec says how much a value "may" rise or fall, so holding is always allowed, and such a limit is refused.
+- **What is the cause of a phase whose items are held down by different ceilings?** A rise or a fall is split where its cause changes. A hold is kept whole. README.md says which item each names.
+
+## Rules that must always hold
+1. No value is above its ceiling.
+2. No step rises or falls by more than its gap allows.
+3. No profile that obeys the limits is higher at any item.
+4. The item that's named as a value's cause really does hold it down.
+5. I never get a profile that's under a floor. I'm told of each floor that can't be met and the ceiling responsible, and never of one that can.
+6. The phases cover every gap once, in order, and each says truly which way the value goes and why.
