@@ -1,0 +1,66 @@
+fn under<V: Plain>(ceilings: [V]) -> List<Item<V>> { ceilings.map(ceiling => Item { ceiling }) }
+
+// The profile under the same two limits at every gap.
+fn even(ceilings: [Int], rise: Int, fall: Int) -> Profile<Int> {
+  highest_by(under(ceilings), (_, before) => before + rise, (_, after) => after + fall)
+}
+
+test "the value falls ahead of a low ceiling, and rises after it" {
+  expect even([9, 9, 9, 9, 1, 9, 9, 9], 3, 2).values == [9, 7, 5, 3, 1, 4, 7, 9]
+}
+
+test "a distant ceiling can matter more than a near one" {
+  expect even([9, 9, 4, 9, 0], 1, 1).values == [4, 3, 2, 1, 0]
+}
+
+test "a list with no gaps needs no limits" {
+  expect even([], -1, -1).values == []
+  expect even([7], -1, -1).values == [7]
+}
+
+test "a limit of zero carries a ceiling all the way" {
+  expect even([5, 3, 8, 4], 0, 9).values == [5, 3, 3, 3]
+  expect even([5, 3, 8, 4], 9, 0).values == [3, 3, 4, 4]
+}
+
+test "a limit can depend on the gap and on the value" {
+  // Speeds at a constant acceleration: the square changes by a fixed amount.
+  squares = [9.0, 16.0, 144.0, 25.0]
+  profile = highest_by(
+    under([0.0, 99.0, 99.0, 99.0, 0.0]),
+    (gap, speed) => (speed * speed + squares[gap]).sqrt(),
+    (gap, speed) => (speed * speed + squares[gap]).sqrt(),
+  )
+
+  expect profile.values == [0.0, 3.0, 5.0, 5.0, 0.0]
+}
+
+test "anything that has an order can be a value" {
+  profile = highest_by(under([1s, 1m, 1m, 3s]), (_, wait) => wait * 4, (_, wait) => wait * 2)
+  expect profile.values == [1s, 4s, 6s, 3s]
+}
+
+test "a limit that would force the value to move is refused" {
+  expect even([5, 5], -1, 0) fails :bad_rise(0)
+  expect even([5, 5], 0, -1) fails :bad_fall(0)
+}
+
+test "NaN is refused, wherever it comes from" {
+  nan = 0.0 / 0.0
+  items = under([1.0, 2.0, 3.0])
+  expect highest_by(under([1.0, nan]), (_, v) => v, (_, v) => v) fails :not_a_number(1)
+  expect highest_by(items, (gap, v) => if gap == 1 { nan } else { v }, (_, v) => v) fails :bad_rise(
+    1
+  )
+  expect highest_by(items, (_, v) => v, (gap, v) => if gap == 1 { nan } else { v }) fails :bad_fall(
+    1
+  )
+}
+
+test "a problem says where it is" {
+  expect "{Problem.not_a_number(2)}" == "item 2 has a bound that isn't a number"
+  expect "{Problem.bad_rise(3)}"
+    == "the limit on rising across gap 3 is negative, or isn't a number"
+  expect "{Problem.bad_fall(4)}"
+    == "the limit on falling across gap 4 is negative, or isn't a number"
+}

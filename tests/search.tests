@@ -1,0 +1,75 @@
+// Compares the package with a search through every profile there is. The search is written from the
+// spec's words, and knows nothing of sweeps. There are only four values, so ties are common.
+import lookahead { Item }
+
+type Value = Int where 0 <= it <= 3
+
+// How far the value may move across a gap, for each value at the gap's lower end.
+type Amounts = [Value; 4]
+
+// An item, and the gap that follows it.
+data Stage { ceiling: Value, rise: Amounts, fall: Amounts }
+type Course = List<Stage> where it.size <= 5
+
+fn uneven_reach(amounts: Amounts, value: Int) -> Int { value + amounts[value] }
+
+// A higher value reaches at least as far as any lower one.
+fn reach(amounts: Amounts, value: Int) -> Int {
+  var most = value
+  for lower in 0..=value { most = max(most, uneven_reach(amounts, lower)) }
+  most
+}
+
+fn obeys(course: [Stage], values: [Int], reach_of: fn(Amounts, Int) -> Int) -> Bool {
+  for at, stage in course {
+    if values[at] > stage.ceiling { return false }
+    if values.get(at + 1) is some(next) {
+      if next > reach_of(stage.rise, values[at]) { return false }
+      if values[at] > reach_of(stage.fall, next) { return false }
+    }
+  }
+
+  true
+}
+
+fn valid_profiles(course: [Stage]) -> List<List<Int>> {
+  List
+    .filled_by(4.pow(course.size), code => List.filled_by(course.size, at => code / 4.pow(at) % 4))
+    .filter(values => obeys(course, values, reach))
+}
+
+// The most that each item has in any valid profile.
+fn best_values(course: [Stage]) -> List<Int> {
+  profiles = valid_profiles(course)
+  List.filled_by(course.size, at => {
+    profiles.map(values => values[at]).max() else panic("a profile of zeros is always valid")
+  })
+}
+
+fn items_of(course: [Stage]) -> List<Item<Int>> {
+  course.map(stage => Item<Int> { ceiling: stage.ceiling })
+}
+
+fn solve(course: [Stage], items: [Item<Int>]) -> lookahead.Profile<Int> {
+  lookahead.highest_by(
+    items,
+    (gap, before) => reach(course[gap].rise, before),
+    (gap, after) => reach(course[gap].fall, after),
+  )
+}
+
+test "the profile is valid, and no valid one is higher at any item" (course: Course) {
+  values = solve(course, items_of(course)).values
+  expect obeys(course, values, reach)
+  expect values == best_values(course)
+}
+
+test "the profile is valid even if a higher value reaches less far" (course: Course) {
+  profile = lookahead.highest_by(
+    items_of(course),
+    (gap, before) => uneven_reach(course[gap].rise, before),
+    (gap, after) => uneven_reach(course[gap].fall, after),
+  )
+
+  expect obeys(course, profile.values, uneven_reach)
+}
