@@ -9,7 +9,13 @@ must only panic explicitly
 
 pub data Item<V> { ceiling: V }
 
-pub type Profile<V> { pub readonly values: List<V> }
+pub type Profile<V> {
+  pub readonly values: List<V>,
+
+  // For each item, the item whose ceiling holds its value down. In a tie that's the item itself, or
+  // else the nearest before it, or else the nearest after it.
+  pub readonly causes: List<Size>,
+}
 
 pub type Problem =
   // This item's ceiling is NaN.
@@ -56,13 +62,17 @@ fn sweep_forward<V: Ordered + Plain>(
   rise_to: pure fn(Size, V) -> V uses nothing,
 ) -> Profile<V> fails Problem {
   var values = items.map(item => item.ceiling)
+  var causes = List.filled_by(items.size, at => Size(at))
   for gap in 0..items.size - 1 {
     reach = rise_to(gap, values[gap])
     if not (reach >= values[gap]) { fail :bad_rise(gap) }  // Unlike `<`, this catches NaN.
-    if reach < values[gap + 1] { values[gap + 1] = reach }
+    if reach < values[gap + 1] {
+      values[gap + 1] = reach
+      causes[gap + 1] = causes[gap]
+    }
   }
 
-  Profile { values }
+  Profile { values, causes }
 }
 
 // Lowers each value that couldn't fall in time for the next. That never takes it below the next,
@@ -74,6 +84,9 @@ fn Profile.sweep_backward<V: Ordered + Plain>(
   for gap in reverse 0..@values.size - 1 {
     reach = fall_from(gap, @values[gap + 1])
     if not (reach >= @values[gap + 1]) { fail :bad_fall(gap) }
-    if reach < @values[gap] { @values[gap] = reach }
+    if reach < @values[gap] {
+      @values[gap] = reach
+      @causes[gap] = @causes[gap + 1]
+    }
   }
 }

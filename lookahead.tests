@@ -13,6 +13,17 @@ test "a distant ceiling can matter more than a near one" {
   expect even([9, 9, 4, 9, 0], 1, 1).values == [4, 3, 2, 1, 0]
 }
 
+test "each value names the item whose ceiling holds it down" {
+  expect even([9, 9, 9, 9, 1, 9, 9, 9], 3, 2).causes == [0, 4, 4, 4, 4, 4, 4, 7]
+  expect even([9, 9, 4, 9, 0], 1, 1).causes == [4, 4, 4, 4, 4]
+}
+
+test "a tie goes to the item itself, then the nearest before it, then the nearest after it" {
+  expect even([0, 1, 0], 1, 1).causes == [0, 1, 2]
+  expect even([0, 1, 9, 1, 0], 1, 1).causes == [0, 1, 1, 3, 4]
+  expect even([9, 1, 0], 1, 1).causes == [1, 1, 2]
+}
+
 test "a list with no gaps needs no limits" {
   expect even([], -1, -1).values == []
   expect even([7], -1, -1).values == [7]

@@ -73,3 +73,22 @@ test "the profile is valid even if a higher value reaches less far" (course: Cou
 
   expect obeys(course, profile.values, uneven_reach)
 }
+
+// The most that an item could have, if only the ceiling of one item counted.
+fn best_under_one(course: [Stage], at: Int, ceiling_at: Int) -> Int {
+  var lifted = copy course
+  for index, edit stage in lifted {
+    if index != ceiling_at { stage.ceiling = 3 }
+  }
+
+  best_values(lifted)[at]
+}
+
+test "a cause's ceiling alone would hold the value just as low" (course: Course) {
+  profile = solve(course, items_of(course))
+  expect profile.causes.size == course.size
+  for at, cause in profile.causes {
+    expect profile.values[cause] == course[cause].ceiling
+    expect best_under_one(course, at, cause) == profile.values[at]
+  }
+}
