@@ -7,7 +7,7 @@ pub module
 
 must only panic explicitly
 
-pub data Item<V> { ceiling: V }
+pub data Item<V> { ceiling: V, floor: V? = none }
 
 pub type Profile<V> {
   pub readonly values: List<V>,
@@ -17,16 +17,39 @@ pub type Profile<V> {
   pub readonly causes: List<Size>,
 }
 
-pub type Problem =
-  // This item's ceiling is NaN.
+// A floor that no profile can meet, and the ceiling that's responsible.
+pub data Conflict<V> {
+  item: Size,
+  floor: V,
+  highest: V,   // The most that the item can have.
+  cause: Size,  // The item that has the ceiling.
+  ceiling: V,
+}
+
+Conflict<V: Shown> is Shown {
+  fn text(self) -> Text {
+    "item {@item} has a floor of {@floor}, but the ceiling of {@ceiling} at item {@cause} "
+      + "holds it to {@highest}"
+  }
+}
+
+pub type Problem<V> =
+  // Every floor that can't be met, in order. There's at least one.
+  | unmet_floors(List<Conflict<V>>)
+  // This item's ceiling or floor is NaN.
   | not_a_number(Size)
   // This gap's limit is NaN, or wouldn't even let the value stay as it is.
   | bad_rise(Size)
   | bad_fall(Size)
 
-Problem is Shown {
+Problem<V: Shown> is Shown {
   fn text(self) -> Text {
     match self {
+      :unmet_floors(conflicts) => match conflicts {
+        [only] => "{only}"
+        [first, ..] => "{conflicts.size} floors can't be met. The first: {first}"
+        [] => "a floor can't be met"
+      }
       :not_a_number(item) => "item {item} has a bound that isn't a number"
       :bad_rise(gap) => "the limit on rising across gap {gap} is negative, or isn't a number"
       :bad_fall(gap) => "the limit on falling across gap {gap} is negative, or isn't a number"
@@ -46,21 +69,28 @@ pub fn highest_by<V: Ordered + Plain>(
   items: [Item<V>],
   rise_to: pure fn(Size, V) -> V uses nothing,
   fall_from: pure fn(Size, V) -> V uses nothing,
-) -> Profile<V> fails Problem {
-  if items.find_where(item => is_nan(item.ceiling)) is some(at) { fail :not_a_number(at) }
+) -> Profile<V> fails Problem<V> {
+  if items.find_where(has_nan) is some(at) { fail :not_a_number(at) }
 
   var profile = sweep_forward(items, rise_to)
   profile.sweep_backward(fall_from)
+
+  // Floors play no part in the sweeps. If the highest profile misses one, so does every other.
+  conflicts = profile.conflicts(items)
+  if not conflicts.is_empty() { fail :unmet_floors(conflicts) }
   profile
 }
 
-fn is_nan<V: Equal>(value: V) -> Bool { value != value }
+// Only NaN differs from itself.
+fn has_nan<V: Equal>(item: Item<V>) -> Bool {
+  item.ceiling != item.ceiling or (item.floor is some(floor) and floor != floor)
+}
 
 // Takes each value as high as its own ceiling and those before it allow.
 fn sweep_forward<V: Ordered + Plain>(
   items: [Item<V>],
   rise_to: pure fn(Size, V) -> V uses nothing,
-) -> Profile<V> fails Problem {
+) -> Profile<V> fails Problem<V> {
   var values = items.map(item => item.ceiling)
   var causes = List.filled_by(items.size, at => Size(at))
   for gap in 0..items.size - 1 {
@@ -80,7 +110,7 @@ fn sweep_forward<V: Ordered + Plain>(
 fn Profile.sweep_backward<V: Ordered + Plain>(
   edit self,
   fall_from: pure fn(Size, V) -> V uses nothing,
-) fails Problem {
+) fails Problem<V> {
   for gap in reverse 0..@values.size - 1 {
     reach = fall_from(gap, @values[gap + 1])
     if not (reach >= @values[gap + 1]) { fail :bad_fall(gap) }
@@ -89,4 +119,17 @@ fn Profile.sweep_backward<V: Ordered + Plain>(
       @causes[gap] = @causes[gap + 1]
     }
   }
+}
+
+fn Profile.conflicts<V: Ordered + Plain>(self, items: [Item<V>]) -> List<Conflict<V>> {
+  var conflicts = List<Conflict<V>>()
+  for at, item in items {
+    if item.floor is some(floor) and @values[at] < floor {
+      cause = @causes[at]
+      ceiling = items[cause].ceiling
+      conflicts.push(Conflict { item: at, floor, highest: @values[at], cause, ceiling })
+    }
+  }
+
+  conflicts
 }

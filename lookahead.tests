@@ -51,6 +51,43 @@ test "anything that has an order can be a value" {
   expect profile.values == [1s, 4s, 6s, 3s]
 }
 
+fn by_ones(items: [Item<Int>]) -> Profile<Int> {
+  highest_by(items, (_, v) => v + 1, (_, v) => v + 1)
+}
+
+test "a floor that's only just met changes nothing" {
+  items = [Item { ceiling: 9, floor: 3 }, Item { ceiling: 9 }, Item { ceiling: 1, floor: 1 }]
+  expect by_ones(items).values == [3, 2, 1]
+}
+
+test "each floor that can't be met is named, with the ceiling responsible" {
+  items = [
+    Item { ceiling: 9, floor: 4 },
+    Item { ceiling: 9, floor: 2 },
+    Item { ceiling: 1 },
+    Item { ceiling: 9, floor: 8 },
+  ]
+
+  expect by_ones(items) fails :unmet_floors([
+    Conflict { item: 0, floor: 4, highest: 3, cause: 2, ceiling: 1 },
+    Conflict { item: 3, floor: 8, highest: 2, cause: 2, ceiling: 1 },
+  ])
+}
+
+test "a floor can conflict with its own item's ceiling" {
+  expect by_ones([Item { ceiling: 1, floor: 2 }]) fails :unmet_floors([
+    Conflict { item: 0, floor: 2, highest: 1, cause: 0, ceiling: 1 },
+  ])
+}
+
+test "unmet floors are reported in one line" {
+  conflict = Conflict { item: 0, floor: 4, highest: 3, cause: 2, ceiling: 1 }
+  line = "item 0 has a floor of 4, but the ceiling of 1 at item 2 holds it to 3"
+  expect "{Problem<Int>.unmet_floors([conflict])}" == line
+  expect "{Problem<Int>.unmet_floors([conflict, Conflict { ..conflict, item: 1 }])}"
+    == "2 floors can't be met. The first: {line}"
+}
+
 test "a limit that would force the value to move is refused" {
   expect even([5, 5], -1, 0) fails :bad_rise(0)
   expect even([5, 5], 0, -1) fails :bad_fall(0)
@@ -60,6 +97,11 @@ test "NaN is refused, wherever it comes from" {
   nan = 0.0 / 0.0
   items = under([1.0, 2.0, 3.0])
   expect highest_by(under([1.0, nan]), (_, v) => v, (_, v) => v) fails :not_a_number(1)
+  expect highest_by(
+    [Item { ceiling: 1.0, floor: nan }],
+    (_, v) => v,
+    (_, v) => v,
+  ) fails :not_a_number(0)
   expect highest_by(items, (gap, v) => if gap == 1 { nan } else { v }, (_, v) => v) fails :bad_rise(
     1
   )
@@ -69,9 +111,9 @@ test "NaN is refused, wherever it comes from" {
 }
 
 test "a problem says where it is" {
-  expect "{Problem.not_a_number(2)}" == "item 2 has a bound that isn't a number"
-  expect "{Problem.bad_rise(3)}"
+  expect "{Problem<Int>.not_a_number(2)}" == "item 2 has a bound that isn't a number"
+  expect "{Problem<Int>.bad_rise(3)}"
     == "the limit on rising across gap 3 is negative, or isn't a number"
-  expect "{Problem.bad_fall(4)}"
+  expect "{Problem<Int>.bad_fall(4)}"
     == "the limit on falling across gap 4 is negative, or isn't a number"
 }

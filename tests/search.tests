@@ -1,6 +1,6 @@
 // Compares the package with a search through every profile there is. The search is written from the
 // spec's words, and knows nothing of sweeps. There are only four values, so ties are common.
-import lookahead { Item }
+import lookahead { Conflict, Item }
 
 type Value = Int where 0 <= it <= 3
 
@@ -8,7 +8,7 @@ type Value = Int where 0 <= it <= 3
 type Amounts = [Value; 4]
 
 // An item, and the gap that follows it.
-data Stage { ceiling: Value, rise: Amounts, fall: Amounts }
+data Stage { ceiling: Value, floor: Value?, rise: Amounts, fall: Amounts }
 type Course = List<Stage> where it.size <= 5
 
 fn uneven_reach(amounts: Amounts, value: Int) -> Int { value + amounts[value] }
@@ -46,7 +46,7 @@ fn best_values(course: [Stage]) -> List<Int> {
   })
 }
 
-fn items_of(course: [Stage]) -> List<Item<Int>> {
+fn without_floors(course: [Stage]) -> List<Item<Int>> {
   course.map(stage => Item<Int> { ceiling: stage.ceiling })
 }
 
@@ -59,14 +59,14 @@ fn solve(course: [Stage], items: [Item<Int>]) -> lookahead.Profile<Int> {
 }
 
 test "the profile is valid, and no valid one is higher at any item" (course: Course) {
-  values = solve(course, items_of(course)).values
+  values = solve(course, without_floors(course)).values
   expect obeys(course, values, reach)
   expect values == best_values(course)
 }
 
 test "the profile is valid even if a higher value reaches less far" (course: Course) {
   profile = lookahead.highest_by(
-    items_of(course),
+    without_floors(course),
     (gap, before) => uneven_reach(course[gap].rise, before),
     (gap, after) => uneven_reach(course[gap].fall, after),
   )
@@ -85,10 +85,32 @@ fn best_under_one(course: [Stage], at: Int, ceiling_at: Int) -> Int {
 }
 
 test "a cause's ceiling alone would hold the value just as low" (course: Course) {
-  profile = solve(course, items_of(course))
+  profile = solve(course, without_floors(course))
   expect profile.causes.size == course.size
   for at, cause in profile.causes {
     expect profile.values[cause] == course[cause].ceiling
     expect best_under_one(course, at, cause) == profile.values[at]
+  }
+}
+
+test "a floor is reported exactly when no valid profile meets it" (course: Course) {
+  items = course.map(stage => Item<Int> { ceiling: stage.ceiling, floor: stage.floor.map(Int) })
+  profiles = valid_profiles(course)
+  best = best_values(course)
+  unfloored = solve(course, without_floors(course))
+
+  var expected = List<Conflict<Int>>()
+  for item, stage in course {
+    if stage.floor is some(floor) and profiles.all(values => values[item] < floor) {
+      cause = unfloored.causes[item]
+      ceiling = course[cause].ceiling
+      expected.push(Conflict<Int> { item, floor, highest: best[item], cause, ceiling })
+    }
+  }
+
+  if expected.is_empty() {
+    expect solve(course, items).values == best
+  } else {
+    expect solve(course, items) fails :unmet_floors(found) and found == expected
   }
 }
