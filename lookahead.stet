@@ -7,6 +7,8 @@ pub module
 
 must only panic explicitly
 
+import ./level { Level }
+
 pub data Item<V> { ceiling: V, floor: V? = none }
 
 pub type Profile<V> {
@@ -55,6 +57,23 @@ Problem<V: Shown> is Shown {
       :bad_fall(gap) => "the limit on falling across gap {gap} is negative, or isn't a number"
     }
   }
+}
+
+// Finds the highest profile of Ints, F64s or F32s, where the value may rise by at most rise(gap)
+// across each gap, and fall by at most fall(gap). Each amount has to be zero or more, or the call
+// fails. For no limit, give infinity or the largest Int.
+pub fn highest<V: Level>(
+  items: [Item<V>],
+  rise: pure fn(Size) -> V uses nothing,
+  fall: pure fn(Size) -> V uses nothing,
+) -> Profile<V> fails Problem<V> {
+  // highest_by only sees the sums, and a negative amount can vanish in one by rounding.
+  for gap in 0..items.size - 1 {
+    if not (rise(gap) >= 0) { fail :bad_rise(gap) }
+    if not (fall(gap) >= 0) { fail :bad_fall(gap) }
+  }
+
+  highest_by(items, (gap, before) => before.plus(rise(gap)), (gap, after) => after.plus(fall(gap)))
 }
 
 // Finds the highest profile under limits that may depend on the value, as a speed's do.

@@ -2,7 +2,7 @@ fn under<V: Plain>(ceilings: [V]) -> List<Item<V>> { ceilings.map(ceiling => Ite
 
 // The profile under the same two limits at every gap.
 fn even(ceilings: [Int], rise: Int, fall: Int) -> Profile<Int> {
-  highest_by(under(ceilings), (_, before) => before + rise, (_, after) => after + fall)
+  highest(under(ceilings), _ => rise, _ => fall)
 }
 
 test "the value falls ahead of a low ceiling, and rises after it" {
@@ -51,9 +51,7 @@ test "anything that has an order can be a value" {
   expect profile.values == [1s, 4s, 6s, 3s]
 }
 
-fn by_ones(items: [Item<Int>]) -> Profile<Int> {
-  highest_by(items, (_, v) => v + 1, (_, v) => v + 1)
-}
+fn by_ones(items: [Item<Int>]) -> Profile<Int> { highest(items, _ => 1, _ => 1) }
 
 test "a floor that's only just met changes nothing" {
   items = [Item { ceiling: 9, floor: 3 }, Item { ceiling: 9 }, Item { ceiling: 1, floor: 1 }]
@@ -91,11 +89,36 @@ test "unmet floors are reported in one line" {
 test "a limit that would force the value to move is refused" {
   expect even([5, 5], -1, 0) fails :bad_rise(0)
   expect even([5, 5], 0, -1) fails :bad_fall(0)
+  expect highest_by(under([5, 5]), (_, v) => v - 1, (_, v) => v) fails :bad_rise(0)
+  expect highest_by(under([5, 5]), (_, v) => v, (_, v) => v - 1) fails :bad_fall(0)
+}
+
+test "a negative amount is refused even where adding it changes nothing" {
+  expect highest(under([1e30, 1e30]), _ => -1.0, _ => 0.0) fails :bad_rise(0)
+  expect even([Int.min_value(), Int.min_value()], 0, -1) fails :bad_fall(0)
+}
+
+test "the largest Int means no limit, and nothing overflows" {
+  (least, most) = (Int.min_value(), Int.max_value())
+  expect even([1, most, 5, most], most, most).values == [1, most, 5, most]
+  expect even([least, most, most, most], most, 0).values == [least, -1, most - 1, most]
+}
+
+test "infinity means no limit, or no ceiling" {
+  infinity = F64.infinity()
+  levels = under([-infinity, 3.0, infinity, 0.0])
+  expect highest(levels, _ => infinity, _ => 2.0).values == [-infinity, 3.0, 2.0, 0.0]
+  expect highest(under([infinity, infinity]), _ => 0.0, _ => 1.0).values == [infinity, infinity]
+
+  narrow = under([-F32.infinity(), 3.0, F32.infinity(), 0.0])
+  expect highest(narrow, _ => F32.infinity(), _ => 2.0).values[1..] == [3.0, 2.0, 0.0]
 }
 
 test "NaN is refused, wherever it comes from" {
   nan = 0.0 / 0.0
   items = under([1.0, 2.0, 3.0])
+  expect highest(items, _ => nan, _ => 0.0) fails :bad_rise(0)
+  expect highest(items, _ => 0.0, _ => nan) fails :bad_fall(0)
   expect highest_by(under([1.0, nan]), (_, v) => v, (_, v) => v) fails :not_a_number(1)
   expect highest_by(
     [Item { ceiling: 1.0, floor: nan }],

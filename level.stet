@@ -1,0 +1,25 @@
+// The numbers that a fixed amount can be added to, whatever its size. That lets a caller pass the
+// largest number of a type, or infinity, to mean that there's no limit.
+
+pub trait Level: Number + Plain {
+  // Adds an amount that's zero or more.
+  plus(self, amount: Self) -> Self uses nothing
+}
+
+// No ceiling is above the largest Int, so a sum that stops there rules out nothing.
+Int is Level {
+  fn plus(self, amount: Int) -> Int { @saturating_add(amount) }
+}
+
+// Silence is minus infinity in decibels, and adding infinity to that would give NaN.
+F64 is Level {
+  fn plus(self, amount: F64) -> F64 {
+    if amount == F64.infinity() { amount } else { self + amount }
+  }
+}
+
+F32 is Level {
+  fn plus(self, amount: F32) -> F32 {
+    if amount == F32.infinity() { amount } else { self + amount }
+  }
+}
