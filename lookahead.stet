@@ -8,6 +8,10 @@ pub module
 must only panic explicitly
 
 import ./level { Level }
+import ./phases
+
+pub type Direction = phases.Direction
+pub type Phase = phases.Phase
 
 pub data Item<V> { ceiling: V, floor: V? = none }
 
@@ -17,7 +21,13 @@ pub type Profile<V> {
   // For each item, the item whose ceiling holds its value down. In a tie that's the item itself, or
   // else the nearest before it, or else the nearest after it.
   pub readonly causes: List<Size>,
+
+  // These cover every gap once, in order.
+  pub readonly phases: List<Phase>,
 }
+
+// A profile that's still being worked out.
+type Draft<V> { values: List<V>, causes: List<Size> }
 
 // A floor that no profile can meet, and the ceiling that's responsible.
 pub data Conflict<V> {
@@ -91,13 +101,15 @@ pub fn highest_by<V: Ordered + Plain>(
 ) -> Profile<V> fails Problem<V> {
   if items.find_where(has_nan) is some(at) { fail :not_a_number(at) }
 
-  var profile = sweep_forward(items, rise_to)
-  profile.sweep_backward(fall_from)
+  var draft = sweep_forward(items, rise_to)
+  draft.sweep_backward(fall_from)
 
   // Floors play no part in the sweeps. If the highest profile misses one, so does every other.
-  conflicts = profile.conflicts(items)
+  conflicts = draft.conflicts(items)
   if not conflicts.is_empty() { fail :unmet_floors(conflicts) }
-  profile
+
+  Draft { values, causes } = take draft
+  Profile { phases: phases.divide(values, causes), values, causes }
 }
 
 // Only NaN differs from itself.
@@ -109,7 +121,7 @@ fn has_nan<V: Equal>(item: Item<V>) -> Bool {
 fn sweep_forward<V: Ordered + Plain>(
   items: [Item<V>],
   rise_to: pure fn(Size, V) -> V uses nothing,
-) -> Profile<V> fails Problem<V> {
+) -> Draft<V> fails Problem<V> {
   var values = items.map(item => item.ceiling)
   var causes = List.filled_by(items.size, at => Size(at))
   for gap in 0..items.size - 1 {
@@ -121,12 +133,12 @@ fn sweep_forward<V: Ordered + Plain>(
     }
   }
 
-  Profile { values, causes }
+  Draft { values, causes }
 }
 
 // Lowers each value that couldn't fall in time for the next. That never takes it below the next,
 // so it can't make a rise too steep, and one sweep each way is enough.
-fn Profile.sweep_backward<V: Ordered + Plain>(
+fn Draft.sweep_backward<V: Ordered + Plain>(
   edit self,
   fall_from: pure fn(Size, V) -> V uses nothing,
 ) fails Problem<V> {
@@ -140,7 +152,7 @@ fn Profile.sweep_backward<V: Ordered + Plain>(
   }
 }
 
-fn Profile.conflicts<V: Ordered + Plain>(self, items: [Item<V>]) -> List<Conflict<V>> {
+fn Draft.conflicts<V: Ordered + Plain>(self, items: [Item<V>]) -> List<Conflict<V>> {
   var conflicts = List<Conflict<V>>()
   for at, item in items {
     if item.floor is some(floor) and @values[at] < floor {

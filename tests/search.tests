@@ -114,3 +114,28 @@ test "a floor is reported exactly when no valid profile meets it" (course: Cours
     expect solve(course, items) fails :unmet_floors(found) and found == expected
   }
 }
+
+// What the README says of a gap: which way it goes, and the cause of a rise or a fall across it.
+fn step_across(profile: lookahead.Profile<Int>, gap: Int) -> (lookahead.Direction, Size?) {
+  match (profile.values[gap + 1] - profile.values[gap]).sign() {
+    1 => (:rising, profile.causes[gap])
+    0 => (:holding, none)
+    else => (:falling, profile.causes[gap + 1])
+  }
+}
+
+test "the phases are the longest runs of gaps that are alike" (course: Course) {
+  profile = solve(course, without_floors(course))
+  gaps = List.filled_by(max(course.size - 1, 0), gap => gap)
+
+  var expected = List<lookahead.Phase>()
+  for run in gaps.chunks_by(gap => step_across(profile, gap)) {
+    (first, last) = (run[0], run[run.size - 1] + 1)
+    (direction, moved_by) = step_across(profile, first)
+    at_ceiling = (run + [last]).first_where(at => profile.values[at] == course[at].ceiling)
+    cause = moved_by else at_ceiling else profile.causes[first]
+    expected.push(lookahead.Phase { direction, first, last, cause })
+  }
+
+  expect profile.phases == expected
+}

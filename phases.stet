@@ -1,0 +1,74 @@
+// Divides a profile into stretches in which the value rises, holds or falls.
+
+pub type Direction = rising | holding | falling
+
+// The gaps between the items `first` and `last`. The next phase starts at the item where this ends.
+pub data Phase {
+  direction: Direction,
+  first: Size,
+  last: Size,
+
+  // The item whose ceiling the value is rising from, falling for or held at.
+  cause: Size,
+}
+
+pub fn divide<V: Ordered>(values: [V], causes: [Size]) -> List<Phase> {
+  require causes.size == values.size
+
+  var phases = List<Phase>(), first: Size = 0
+  while first + 1 < values.size {
+    phase = if values[first] < values[first + 1] {
+      rise_from(values, causes, first)
+    } else if values[first] > values[first + 1] {
+      fall_from(values, causes, first)
+    } else {
+      hold_from(values, causes, first)
+    }
+
+    phases.push(phase)
+    first = phase.last
+  }
+
+  phases
+}
+
+// A step up is explained by what holds down its start. Its end may just be the next ceiling.
+fn rise_from<V: Ordered>(values: [V], causes: [Size], first: Size) -> Phase {
+  require first + 1 < values.size, causes.size == values.size
+
+  cause = causes[first]
+  var last = first + 1
+  while last + 1 < values.size and values[last] < values[last + 1] and causes[last] == cause {
+    last += 1
+  }
+
+  Phase { direction: :rising, first, last, cause }
+}
+
+// Likewise, a step down is explained by what holds down its end.
+fn fall_from<V: Ordered>(values: [V], causes: [Size], first: Size) -> Phase {
+  require first + 1 < values.size, causes.size == values.size
+
+  cause = causes[first + 1]
+  var last = first + 1
+  while last + 1 < values.size and values[last] > values[last + 1] and causes[last + 1] == cause {
+    last += 1
+  }
+
+  Phase { direction: :falling, first, last, cause }
+}
+
+// Each item along a level ceiling is its own cause, so a hold isn't split where the cause changes.
+// It names its first item that's at its own ceiling, or else what holds down its start.
+fn hold_from<V: Ordered>(values: [V], causes: [Size], first: Size) -> Phase {
+  require first + 1 < values.size, causes.size == values.size
+
+  var last = first + 1
+  while last + 1 < values.size and values[last] == values[last + 1] { last += 1 }
+
+  for at in first..=last {
+    if causes[at] == at { return Phase { direction: :holding, first, last, cause: at } }
+  }
+
+  Phase { direction: :holding, first, last, cause: causes[first] }
+}
