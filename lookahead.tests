@@ -140,3 +140,11 @@ test "a problem says where it is" {
   expect "{Problem<Int>.bad_fall(4)}"
     == "the limit on falling across gap 4 is negative, or isn't a number"
 }
+
+test "a ceiling is seen from the far end of a long list" {
+  size = 200_000
+  profile = even(List.filled_by(size, at => if at == size - 1 { 0 } else { size }), 1, 1)
+  expect profile.values[0] == size - 1 and profile.causes[0] == size - 1
+  expect profile.phases
+    == [Phase { direction: :falling, first: 0, last: size - 1, cause: size - 1 }]
+}
