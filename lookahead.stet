@@ -9,6 +9,7 @@ must only panic explicitly
 
 import ./level { Level }
 import ./phases
+import ./rules { is_under_ceilings, is_within, meets_floor, obeys_limits }
 
 pub type Direction = phases.Direction
 pub type Phase = phases.Phase
@@ -27,7 +28,8 @@ pub type Profile<V> {
 }
 
 // A profile that's still being worked out.
-type Draft<V> { values: List<V>, causes: List<Size> }
+type Draft<V> { values: List<V>, causes: List<Size> } where causes.size == values.size
+  claim every cause in @causes { cause < @values.size }
 
 // A floor that no profile can meet, and the ceiling that's responsible.
 pub data Conflict<V> {
@@ -77,6 +79,19 @@ pub fn highest<V: Level>(
   rise: pure fn(Size) -> V uses nothing,
   fall: pure fn(Size) -> V uses nothing,
 ) -> Profile<V> fails Problem<V> {
+  claim if succeeds { is_under_ceilings(items, result.values) }
+  claim if succeeds {
+    every at, item in items { meets_floor(item, result.values[at]) }
+  }
+
+  claim if succeeds {
+    obeys_limits(
+      result.values,
+      (gap, before) => before.plus(rise(gap)),
+      (gap, after) => after.plus(fall(gap)),
+    )
+  }
+
   // highest_by only sees the sums, and a negative amount can vanish in one by rounding.
   for gap in 0..items.size - 1 {
     if not (rise(gap) >= 0) { fail :bad_rise(gap) }
@@ -99,7 +114,12 @@ pub fn highest_by<V: Ordered + Plain>(
   rise_to: pure fn(Size, V) -> V uses nothing,
   fall_from: pure fn(Size, V) -> V uses nothing,
 ) -> Profile<V> fails Problem<V> {
-  if items.find_where(has_nan) is some(at) { fail :not_a_number(at) }
+  claim if succeeds { is_under_ceilings(items, result.values) }
+  claim if succeeds {
+    every at, item in items { meets_floor(item, result.values[at]) }
+  }
+
+  claim if succeeds { obeys_limits(result.values, rise_to, fall_from) }
 
   var draft = sweep_forward(items, rise_to)
   draft.sweep_backward(fall_from)
@@ -122,9 +142,23 @@ fn sweep_forward<V: Ordered + Plain>(
   items: [Item<V>],
   rise_to: pure fn(Size, V) -> V uses nothing,
 ) -> Draft<V> fails Problem<V> {
+  claim if succeeds { result.values.size == items.size }
+  claim if succeeds {
+    is_under_ceilings(items, result.values) and not items.any(has_nan)
+  }
+
+  claim if succeeds {
+    every i in 0..items.size - 1 { result.values[i + 1] <= rise_to(i, result.values[i]) }
+  }
+
+  if items.find_where(has_nan) is some(at) { fail :not_a_number(at) }
+
   var values = items.map(item => item.ceiling)
   var causes = List.filled_by(items.size, at => Size(at))
   for gap in 0..items.size - 1 {
+    invariant is_under_ceilings(items, values)
+    invariant every i in 0..gap { values[i + 1] <= rise_to(i, values[i]) }
+
     reach = rise_to(gap, values[gap])
     if not (reach >= values[gap]) { fail :bad_rise(gap) }  // Unlike `<`, this catches NaN.
     if reach < values[gap + 1] {
@@ -142,7 +176,12 @@ fn Draft.sweep_backward<V: Ordered + Plain>(
   edit self,
   fall_from: pure fn(Size, V) -> V uses nothing,
 ) fails Problem<V> {
+  claim @values.size == old @values.size
+  claim if succeeds { @is_lowered_from(0, old self, fall_from) }
+
   for gap in reverse 0..@values.size - 1 {
+    invariant @is_lowered_from(gap, old self, fall_from)
+
     reach = fall_from(gap, @values[gap + 1])
     if not (reach >= @values[gap + 1]) { fail :bad_fall(gap) }
     if reach < @values[gap] {
@@ -152,7 +191,33 @@ fn Draft.sweep_backward<V: Ordered + Plain>(
   }
 }
 
+// What the backward sweep has made of `before`, once it has crossed the gaps from `start` on.
+spec fn Draft.is_lowered_from<V: Ordered + Plain>(
+  self,
+  start: Int,
+  before: Draft<V>,
+  fall_from: pure fn(Size, V) -> V uses nothing,
+) -> Bool {
+  @values.size == before.values.size and every at in 0..@values.size {
+    is_unchanged = identical(@values[at], before.values[at]) and @causes[at] == before.causes[at]
+    if start <= at < @values.size - 1 {
+      reach = fall_from(at, @values[at + 1])
+      is_lowered = identical(@values[at], reach) and @causes[at] == @causes[at + 1]
+      reach >= @values[at + 1] and if reach < before.values[at] { is_lowered } else { is_unchanged }
+    } else {
+      is_unchanged
+    }
+  }
+}
+
 fn Draft.conflicts<V: Ordered + Plain>(self, items: [Item<V>]) -> List<Conflict<V>> {
+  require @values.size == items.size
+  claim every at, item in items {
+    if item.floor is some(floor) and @values[at] < floor {
+      any conflict in result { conflict.item == at }
+    }
+  }
+
   var conflicts = List<Conflict<V>>()
   for at, item in items {
     if item.floor is some(floor) and @values[at] < floor {

@@ -1,0 +1,36 @@
+// This file is only here for its proofs. A generic function is proved for the types and closures
+// that it's given, so these give it tables that could hold anything. A call only asks about so many
+// values, and so there's a table that answers as any function would.
+import ./lookahead { Item, Profile }
+
+pub fn ints_by(
+  items: [Item<Int>],
+  rise_to: Map<(Int, Int), Int>,
+  fall_from: Map<(Int, Int), Int>,
+) -> Profile<Int> {
+  lookahead.highest_by(
+    items,
+    (gap, value) => rise_to.get((gap, value)) else value,
+    (gap, value) => fall_from.get((gap, value)) else value,
+  )
+}
+
+pub fn floats_by(
+  items: [Item<F64>],
+  rise_to: Map<(Int, u64), F64>,
+  fall_from: Map<(Int, u64), F64>,
+) -> Profile<F64> {
+  lookahead.highest_by(
+    items,
+    (gap, value) => rise_to.get((gap, value.bits())) else value,
+    (gap, value) => fall_from.get((gap, value.bits())) else value,
+  )
+}
+
+pub fn ints(items: [Item<Int>], rise: Map<Int, Int>, fall: Map<Int, Int>) -> Profile<Int> {
+  lookahead.highest(items, gap => rise.get(gap) else 0, gap => fall.get(gap) else 0)
+}
+
+pub fn floats(items: [Item<F64>], rise: Map<Int, F64>, fall: Map<Int, F64>) -> Profile<F64> {
+  lookahead.highest(items, gap => rise.get(gap) else 0.0, gap => fall.get(gap) else 0.0)
+}
