@@ -9,7 +9,9 @@ must only panic explicitly
 
 import ./level { Level }
 import ./phases
-import ./rules { is_under_ceilings, is_within, meets_floor, obeys_limits }
+import ./rules {
+  is_held_down, is_no_higher, is_rival, is_traced, is_under_ceilings, meets_floor, obeys_limits,
+}
 
 pub type Direction = phases.Direction
 pub type Phase = phases.Phase
@@ -120,9 +122,21 @@ pub fn highest_by<V: Ordered + Plain>(
   }
 
   claim if succeeds { obeys_limits(result.values, rise_to, fall_from) }
+  claim if succeeds {
+    is_traced(items, result.values, result.causes, rise_to, fall_from)
+  }
 
-  var draft = sweep_forward(items, rise_to)
-  draft.sweep_backward(fall_from)
+  claim if succeeds {
+    every rival: List<V> {
+      if rival.size == items.size and is_rival(rival, rise_to, fall_from) {
+        is_held_down(items, result.values, result.causes, rival)
+          and if is_under_ceilings(items, rival) { is_no_higher(rival, result.values) }
+      }
+    }
+  }
+
+  draft = sweep(items, rise_to, fall_from)
+  proof rules.causes_bound_rivals(items, draft.values, draft.causes, rise_to, fall_from)
 
   // Floors play no part in the sweeps. If the highest profile misses one, so does every other.
   conflicts = draft.conflicts(items)
@@ -130,6 +144,57 @@ pub fn highest_by<V: Ordered + Plain>(
 
   Draft { values, causes } = take draft
   Profile { phases: phases.divide(values, causes), values, causes }
+}
+
+fn sweep<V: Ordered + Plain>(
+  items: [Item<V>],
+  rise_to: pure fn(Size, V) -> V uses nothing,
+  fall_from: pure fn(Size, V) -> V uses nothing,
+) -> Draft<V> fails Problem<V> {
+  claim if succeeds { result.values.size == items.size and not items.any(has_nan) }
+  claim if succeeds { is_under_ceilings(items, result.values) }
+  claim if succeeds { obeys_limits(result.values, rise_to, fall_from) }
+  claim if succeeds {
+    is_traced(items, result.values, result.causes, rise_to, fall_from)
+  }
+
+  var draft = sweep_forward(items, rise_to)
+  spec forward = draft
+  draft.sweep_backward(fall_from)
+
+  prove every gap in 0..items.size - 1 {
+    forward.values[gap + 1] <= rise_to(gap, forward.values[gap])
+  }
+
+  prove every at in 0..items.size { draft.values[at] <= forward.values[at] }
+
+  // A value that the backward sweep lowered is still no lower than the next.
+  prove every gap in 0..items.size - 1 {
+    draft.values[gap] <= fall_from(gap, draft.values[gap + 1])
+      and (identical(draft.values[gap], forward.values[gap])
+        or draft.values[gap + 1] <= draft.values[gap])
+  }
+
+  prove every at in 0..items.size { forward.causes[at] <= at }
+
+  // If a rise held a value down, the one before it is no higher, and so the backward sweep can only
+  // lower that if it lowers both.
+  prove every at in 1..items.size {
+    if forward.causes[at] < at and identical(draft.values[at], forward.values[at]) {
+      identical(draft.values[at - 1], forward.values[at - 1])
+        and draft.causes[at - 1] == forward.causes[at - 1]
+    }
+  }
+
+  prove every at in 0..items.size {
+    if draft.values[at] < forward.values[at] {
+      draft.causes[at] > at
+    } else {
+      draft.causes[at] == forward.causes[at] and identical(draft.values[at], forward.values[at])
+    }
+  }
+
+  draft
 }
 
 // Only NaN differs from itself.
@@ -144,11 +209,7 @@ fn sweep_forward<V: Ordered + Plain>(
 ) -> Draft<V> fails Problem<V> {
   claim if succeeds { result.values.size == items.size }
   claim if succeeds {
-    is_under_ceilings(items, result.values) and not items.any(has_nan)
-  }
-
-  claim if succeeds {
-    every i in 0..items.size - 1 { result.values[i + 1] <= rise_to(i, result.values[i]) }
+    not items.any(has_nan) and result.is_swept_to(items.size - 1, items, rise_to)
   }
 
   if items.find_where(has_nan) is some(at) { fail :not_a_number(at) }
@@ -156,8 +217,7 @@ fn sweep_forward<V: Ordered + Plain>(
   var values = items.map(item => item.ceiling)
   var causes = List.filled_by(items.size, at => Size(at))
   for gap in 0..items.size - 1 {
-    invariant is_under_ceilings(items, values)
-    invariant every i in 0..gap { values[i + 1] <= rise_to(i, values[i]) }
+    invariant Draft { values, causes }.is_swept_to(gap, items, rise_to)
 
     reach = rise_to(gap, values[gap])
     if not (reach >= values[gap]) { fail :bad_rise(gap) }  // Unlike `<`, this catches NaN.
@@ -168,6 +228,26 @@ fn sweep_forward<V: Ordered + Plain>(
   }
 
   Draft { values, causes }
+}
+
+// What the forward sweep has made, once it has got as far as the item `end`.
+spec fn Draft.is_swept_to<V: Ordered + Plain>(
+  self,
+  end: Int,
+  items: [Item<V>],
+  rise_to: pure fn(Size, V) -> V uses nothing,
+) -> Bool {
+  @values.size == items.size and every at, item in items {
+    is_at_ceiling = identical(@values[at], item.ceiling) and @causes[at] == at
+    if 0 < at <= end {
+      reach = rise_to(at - 1, @values[at - 1])
+      is_lowered =
+        identical(@values[at], reach) and @causes[at] == @causes[at - 1] and @causes[at] < at
+      reach >= @values[at - 1] and if reach < item.ceiling { is_lowered } else { is_at_ceiling }
+    } else {
+      is_at_ceiling
+    }
+  }
 }
 
 // Lowers each value that couldn't fall in time for the next. That never takes it below the next,

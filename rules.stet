@@ -25,3 +25,106 @@ pub spec fn obeys_limits<V: Ordered + Plain>(
       and is_within(values[gap + 1], values[gap], fall_from(gap, values[gap + 1]))
   }
 }
+
+// Each value is either its own ceiling, or as far as the limit allows from the neighbor that lies
+// toward its cause, and that neighbor has the same cause.
+pub spec fn is_traced<V: Ordered + Plain>(
+  items: [Item<V>],
+  values: [V],
+  causes: [Size],
+  rise_to: pure fn(Size, V) -> V uses nothing,
+  fall_from: pure fn(Size, V) -> V uses nothing,
+) -> Bool {
+  values.size == items.size and causes.size == items.size and every at, cause in causes {
+    if cause == at {
+      values[at] == items[at].ceiling
+    } else if cause < at {
+      causes[at - 1] == cause
+        and values[at] == rise_to(at - 1, values[at - 1])
+        and values[at - 1] <= values[at] < items[at].ceiling
+    } else {
+      cause < items.size
+        and causes[at + 1] == cause
+        and values[at] == fall_from(at, values[at + 1])
+        and values[at + 1] <= values[at] < items[at].ceiling
+    }
+  }
+}
+
+// Other values that obey the limits, and at which the caller has kept their promise that a higher
+// value never reaches less far. So a formula for speeds needn't make sense for negative ones.
+pub spec fn is_rival<V: Ordered + Plain>(
+  rival: [V],
+  rise_to: pure fn(Size, V) -> V uses nothing,
+  fall_from: pure fn(Size, V) -> V uses nothing,
+) -> Bool {
+  obeys_limits(rival, rise_to, fall_from) and every gap in 0..rival.size - 1 {
+    every higher: V {
+      not (rival[gap] <= higher and rise_to(gap, higher) < rise_to(gap, rival[gap]))
+        and not (rival[gap + 1] <= higher
+          and fall_from(gap, higher) < fall_from(gap, rival[gap + 1]))
+    }
+  }
+}
+
+// Whatever the other ceilings were, a rival that's under an item's cause couldn't be higher there.
+pub spec fn is_held_down<V: Ordered + Plain>(
+  items: [Item<V>],
+  values: [V],
+  causes: [Size],
+  rival: [V],
+) -> Bool {
+  every at, cause in causes {
+    if rival[cause] <= items[cause].ceiling { rival[at] <= values[at] }
+  }
+}
+
+pub spec fn is_no_higher<V: Ordered + Plain>(rival: [V], values: [V]) -> Bool {
+  every at, value in values { rival[at] <= value }
+}
+
+pub proof fn causes_bound_rivals<V: Ordered + Plain>(
+  items: [Item<V>],
+  values: [V],
+  causes: [Size],
+  rise_to: pure fn(Size, V) -> V uses nothing,
+  fall_from: pure fn(Size, V) -> V uses nothing,
+) {
+  require is_traced(items, values, causes, rise_to, fall_from)
+  claim every rival: List<V> {
+    if rival.size == items.size and is_rival(rival, rise_to, fall_from) {
+      is_held_down(items, values, causes, rival)
+    }
+  } by {
+    prove every at in 0..items.size {
+      if rival[causes[at]] <= items[causes[at]].ceiling { rival[at] <= values[at] }
+    } by {
+      cause_bounds_rival(items, values, causes, rise_to, fall_from, rival, at)
+    }
+  }
+}
+
+// The bound passes from the cause to each item in turn.
+proof fn cause_bounds_rival<V: Ordered + Plain>(
+  items: [Item<V>],
+  values: [V],
+  causes: [Size],
+  rise_to: pure fn(Size, V) -> V uses nothing,
+  fall_from: pure fn(Size, V) -> V uses nothing,
+  rival: [V],
+  at: Int,
+) {
+  require is_traced(items, values, causes, rise_to, fall_from)
+  require rival.size == items.size, is_rival(rival, rise_to, fall_from)
+  require 0 <= at < items.size
+  decreases (causes[at] - at).abs()
+  claim if rival[causes[at]] <= items[causes[at]].ceiling { rival[at] <= values[at] }
+
+  if causes[at] < at {
+    cause_bounds_rival(items, values, causes, rise_to, fall_from, rival, at - 1)
+  }
+
+  if causes[at] > at {
+    cause_bounds_rival(items, values, causes, rise_to, fall_from, rival, at + 1)
+  }
+}
