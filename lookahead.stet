@@ -5,6 +5,8 @@
 
 pub module
 
+part sweeps, proofs/sweeps_proof
+
 must only panic explicitly
 
 import ./level { Level }
@@ -28,10 +30,6 @@ pub type Profile<V> {
   // These cover every gap once, in order.
   pub readonly phases: List<Phase>,
 }
-
-// A profile that's still being worked out.
-type Draft<V> { values: List<V>, causes: List<Size> } where causes.size == values.size
-  claim every cause in @causes { cause < @values.size }
 
 // A floor that no profile can meet, and the ceiling that's responsible.
 pub data Conflict<V> {
@@ -136,7 +134,7 @@ pub fn highest_by<V: Ordered + Plain>(
   }
 
   draft = sweep(items, rise_to, fall_from)
-  proof rules.causes_bound_rivals(items, draft.values, draft.causes, rise_to, fall_from)
+  proof causes_bound_rivals(items, draft.values, draft.causes, rise_to, fall_from)
 
   // Floors play no part in the sweeps. If the highest profile misses one, so does every other.
   conflicts = draft.conflicts(items)
@@ -144,150 +142,6 @@ pub fn highest_by<V: Ordered + Plain>(
 
   Draft { values, causes } = take draft
   Profile { phases: phases.divide(values, causes), values, causes }
-}
-
-fn sweep<V: Ordered + Plain>(
-  items: [Item<V>],
-  rise_to: pure fn(Size, V) -> V uses nothing,
-  fall_from: pure fn(Size, V) -> V uses nothing,
-) -> Draft<V> fails Problem<V> {
-  claim if succeeds { result.values.size == items.size and not items.any(has_nan) }
-  claim if succeeds { is_under_ceilings(items, result.values) }
-  claim if succeeds { obeys_limits(result.values, rise_to, fall_from) }
-  claim if succeeds {
-    is_traced(items, result.values, result.causes, rise_to, fall_from)
-  }
-
-  var draft = sweep_forward(items, rise_to)
-  spec forward = draft
-  draft.sweep_backward(fall_from)
-
-  prove every gap in 0..items.size - 1 {
-    forward.values[gap + 1] <= rise_to(gap, forward.values[gap])
-  }
-
-  prove every at in 0..items.size { draft.values[at] <= forward.values[at] }
-
-  // A value that the backward sweep lowered is still no lower than the next.
-  prove every gap in 0..items.size - 1 {
-    draft.values[gap] <= fall_from(gap, draft.values[gap + 1])
-      and (identical(draft.values[gap], forward.values[gap])
-        or draft.values[gap + 1] <= draft.values[gap])
-  }
-
-  prove every at in 0..items.size { forward.causes[at] <= at }
-
-  // If a rise held a value down, the one before it is no higher, and so the backward sweep can only
-  // lower that if it lowers both.
-  prove every at in 1..items.size {
-    if forward.causes[at] < at and identical(draft.values[at], forward.values[at]) {
-      identical(draft.values[at - 1], forward.values[at - 1])
-        and draft.causes[at - 1] == forward.causes[at - 1]
-    }
-  }
-
-  prove every at in 0..items.size {
-    if draft.values[at] < forward.values[at] {
-      draft.causes[at] > at
-    } else {
-      draft.causes[at] == forward.causes[at] and identical(draft.values[at], forward.values[at])
-    }
-  }
-
-  draft
-}
-
-// Only NaN differs from itself.
-fn has_nan<V: Equal>(item: Item<V>) -> Bool {
-  item.ceiling != item.ceiling or (item.floor is some(floor) and floor != floor)
-}
-
-// Takes each value as high as its own ceiling and those before it allow.
-fn sweep_forward<V: Ordered + Plain>(
-  items: [Item<V>],
-  rise_to: pure fn(Size, V) -> V uses nothing,
-) -> Draft<V> fails Problem<V> {
-  claim if succeeds { result.values.size == items.size }
-  claim if succeeds {
-    not items.any(has_nan) and result.is_swept_to(items.size - 1, items, rise_to)
-  }
-
-  if items.find_where(has_nan) is some(at) { fail :not_a_number(at) }
-
-  var values = items.map(item => item.ceiling)
-  var causes = List.filled_by(items.size, at => Size(at))
-  for gap in 0..items.size - 1 {
-    invariant Draft { values, causes }.is_swept_to(gap, items, rise_to)
-
-    reach = rise_to(gap, values[gap])
-    if not (reach >= values[gap]) { fail :bad_rise(gap) }  // Unlike `<`, this catches NaN.
-    if reach < values[gap + 1] {
-      values[gap + 1] = reach
-      causes[gap + 1] = causes[gap]
-    }
-  }
-
-  Draft { values, causes }
-}
-
-// What the forward sweep has made, once it has got as far as the item `end`.
-spec fn Draft.is_swept_to<V: Ordered + Plain>(
-  self,
-  end: Int,
-  items: [Item<V>],
-  rise_to: pure fn(Size, V) -> V uses nothing,
-) -> Bool {
-  @values.size == items.size and every at, item in items {
-    is_at_ceiling = identical(@values[at], item.ceiling) and @causes[at] == at
-    if 0 < at <= end {
-      reach = rise_to(at - 1, @values[at - 1])
-      is_lowered =
-        identical(@values[at], reach) and @causes[at] == @causes[at - 1] and @causes[at] < at
-      reach >= @values[at - 1] and if reach < item.ceiling { is_lowered } else { is_at_ceiling }
-    } else {
-      is_at_ceiling
-    }
-  }
-}
-
-// Lowers each value that couldn't fall in time for the next. That never takes it below the next,
-// so it can't make a rise too steep, and one sweep each way is enough.
-fn Draft.sweep_backward<V: Ordered + Plain>(
-  edit self,
-  fall_from: pure fn(Size, V) -> V uses nothing,
-) fails Problem<V> {
-  claim @values.size == old @values.size
-  claim if succeeds { @is_lowered_from(0, old self, fall_from) }
-
-  for gap in reverse 0..@values.size - 1 {
-    invariant @is_lowered_from(gap, old self, fall_from)
-
-    reach = fall_from(gap, @values[gap + 1])
-    if not (reach >= @values[gap + 1]) { fail :bad_fall(gap) }
-    if reach < @values[gap] {
-      @values[gap] = reach
-      @causes[gap] = @causes[gap + 1]
-    }
-  }
-}
-
-// What the backward sweep has made of `before`, once it has crossed the gaps from `start` on.
-spec fn Draft.is_lowered_from<V: Ordered + Plain>(
-  self,
-  start: Int,
-  before: Draft<V>,
-  fall_from: pure fn(Size, V) -> V uses nothing,
-) -> Bool {
-  @values.size == before.values.size and every at in 0..@values.size {
-    is_unchanged = identical(@values[at], before.values[at]) and @causes[at] == before.causes[at]
-    if start <= at < @values.size - 1 {
-      reach = fall_from(at, @values[at + 1])
-      is_lowered = identical(@values[at], reach) and @causes[at] == @causes[at + 1]
-      reach >= @values[at + 1] and if reach < before.values[at] { is_lowered } else { is_unchanged }
-    } else {
-      is_unchanged
-    }
-  }
 }
 
 fn Draft.conflicts<V: Ordered + Plain>(self, items: [Item<V>]) -> List<Conflict<V>> {

@@ -82,49 +82,3 @@ pub spec fn is_held_down<V: Ordered + Plain>(
 pub spec fn is_no_higher<V: Ordered + Plain>(rival: [V], values: [V]) -> Bool {
   every at, value in values { rival[at] <= value }
 }
-
-pub proof fn causes_bound_rivals<V: Ordered + Plain>(
-  items: [Item<V>],
-  values: [V],
-  causes: [Size],
-  rise_to: pure fn(Size, V) -> V uses nothing,
-  fall_from: pure fn(Size, V) -> V uses nothing,
-) {
-  require is_traced(items, values, causes, rise_to, fall_from)
-  claim every rival: List<V> {
-    if rival.size == items.size and is_rival(rival, rise_to, fall_from) {
-      is_held_down(items, values, causes, rival)
-    }
-  } by {
-    prove every at in 0..items.size {
-      if rival[causes[at]] <= items[causes[at]].ceiling { rival[at] <= values[at] }
-    } by {
-      cause_bounds_rival(items, values, causes, rise_to, fall_from, rival, at)
-    }
-  }
-}
-
-// The bound passes from the cause to each item in turn.
-proof fn cause_bounds_rival<V: Ordered + Plain>(
-  items: [Item<V>],
-  values: [V],
-  causes: [Size],
-  rise_to: pure fn(Size, V) -> V uses nothing,
-  fall_from: pure fn(Size, V) -> V uses nothing,
-  rival: [V],
-  at: Int,
-) {
-  require is_traced(items, values, causes, rise_to, fall_from)
-  require rival.size == items.size, is_rival(rival, rise_to, fall_from)
-  require 0 <= at < items.size
-  decreases (causes[at] - at).abs()
-  claim if rival[causes[at]] <= items[causes[at]].ceiling { rival[at] <= values[at] }
-
-  if causes[at] < at {
-    cause_bounds_rival(items, values, causes, rise_to, fall_from, rival, at - 1)
-  }
-
-  if causes[at] > at {
-    cause_bounds_rival(items, values, causes, rise_to, fall_from, rival, at + 1)
-  }
-}

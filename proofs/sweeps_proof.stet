@@ -1,0 +1,134 @@
+// Why the sweeps obey the rules.
+part of lookahead
+
+// What the forward sweep has made, once it has got as far as the item `end`.
+spec fn Draft.is_swept_to<V: Ordered + Plain>(
+  self,
+  end: Int,
+  items: [Item<V>],
+  rise_to: pure fn(Size, V) -> V uses nothing,
+) -> Bool {
+  @values.size == items.size and every at, item in items {
+    is_at_ceiling = identical(@values[at], item.ceiling) and @causes[at] == at
+    if 0 < at <= end {
+      reach = rise_to(at - 1, @values[at - 1])
+      is_lowered =
+        identical(@values[at], reach) and @causes[at] == @causes[at - 1] and @causes[at] < at
+      reach >= @values[at - 1] and if reach < item.ceiling { is_lowered } else { is_at_ceiling }
+    } else {
+      is_at_ceiling
+    }
+  }
+}
+
+// What the backward sweep has made of `before`, once it has crossed the gaps from `start` on.
+spec fn Draft.is_lowered_from<V: Ordered + Plain>(
+  self,
+  start: Int,
+  before: Draft<V>,
+  fall_from: pure fn(Size, V) -> V uses nothing,
+) -> Bool {
+  @values.size == before.values.size and every at in 0..@values.size {
+    is_unchanged = identical(@values[at], before.values[at]) and @causes[at] == before.causes[at]
+    if start <= at < @values.size - 1 {
+      reach = fall_from(at, @values[at + 1])
+      is_lowered = identical(@values[at], reach) and @causes[at] == @causes[at + 1]
+      reach >= @values[at + 1] and if reach < before.values[at] { is_lowered } else { is_unchanged }
+    } else {
+      is_unchanged
+    }
+  }
+}
+
+proof fn two_sweeps_suffice<V: Ordered + Plain>(
+  items: [Item<V>],
+  forward: Draft<V>,
+  draft: Draft<V>,
+  rise_to: pure fn(Size, V) -> V uses nothing,
+  fall_from: pure fn(Size, V) -> V uses nothing,
+) {
+  require every item in items { item.ceiling == item.ceiling }
+  require forward.is_swept_to(items.size - 1, items, rise_to)
+  require draft.is_lowered_from(0, forward, fall_from)
+  claim is_under_ceilings(items, draft.values)
+  claim obeys_limits(draft.values, rise_to, fall_from)
+  claim is_traced(items, draft.values, draft.causes, rise_to, fall_from)
+
+  prove every gap in 0..items.size - 1 {
+    forward.values[gap + 1] <= rise_to(gap, forward.values[gap])
+  }
+
+  prove every at in 0..items.size { draft.values[at] <= forward.values[at] }
+
+  // A value that the backward sweep lowered is still no lower than the next.
+  prove every gap in 0..items.size - 1 {
+    draft.values[gap] <= fall_from(gap, draft.values[gap + 1])
+      and (identical(draft.values[gap], forward.values[gap])
+        or draft.values[gap + 1] <= draft.values[gap])
+  }
+
+  prove every at in 0..items.size { forward.causes[at] <= at }
+
+  // If a rise held a value down, the one before it is no higher, and so the backward sweep can only
+  // lower that if it lowers both.
+  prove every at in 1..items.size {
+    if forward.causes[at] < at and identical(draft.values[at], forward.values[at]) {
+      identical(draft.values[at - 1], forward.values[at - 1])
+        and draft.causes[at - 1] == forward.causes[at - 1]
+    }
+  }
+
+  prove every at in 0..items.size {
+    if draft.values[at] < forward.values[at] {
+      draft.causes[at] > at
+    } else {
+      draft.causes[at] == forward.causes[at] and identical(draft.values[at], forward.values[at])
+    }
+  }
+}
+
+proof fn causes_bound_rivals<V: Ordered + Plain>(
+  items: [Item<V>],
+  values: [V],
+  causes: [Size],
+  rise_to: pure fn(Size, V) -> V uses nothing,
+  fall_from: pure fn(Size, V) -> V uses nothing,
+) {
+  require is_traced(items, values, causes, rise_to, fall_from)
+  claim every rival: List<V> {
+    if rival.size == items.size and is_rival(rival, rise_to, fall_from) {
+      is_held_down(items, values, causes, rival)
+    }
+  } by {
+    prove every at in 0..items.size {
+      if rival[causes[at]] <= items[causes[at]].ceiling { rival[at] <= values[at] }
+    } by {
+      cause_bounds_rival(items, values, causes, rise_to, fall_from, rival, at)
+    }
+  }
+}
+
+// The bound passes from the cause to each item in turn.
+proof fn cause_bounds_rival<V: Ordered + Plain>(
+  items: [Item<V>],
+  values: [V],
+  causes: [Size],
+  rise_to: pure fn(Size, V) -> V uses nothing,
+  fall_from: pure fn(Size, V) -> V uses nothing,
+  rival: [V],
+  at: Int,
+) {
+  require is_traced(items, values, causes, rise_to, fall_from)
+  require rival.size == items.size, is_rival(rival, rise_to, fall_from)
+  require 0 <= at < items.size
+  decreases (causes[at] - at).abs()
+  claim if rival[causes[at]] <= items[causes[at]].ceiling { rival[at] <= values[at] }
+
+  if causes[at] < at {
+    cause_bounds_rival(items, values, causes, rise_to, fall_from, rival, at - 1)
+  }
+
+  if causes[at] > at {
+    cause_bounds_rival(items, values, causes, rise_to, fall_from, rival, at + 1)
+  }
+}

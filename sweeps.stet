@@ -1,0 +1,79 @@
+// Works out the highest values and their causes, with one pass along the list each way.
+part of lookahead
+
+// A profile that's still being worked out.
+type Draft<V> { values: List<V>, causes: List<Size> } where causes.size == values.size
+  claim every cause in @causes { cause < @values.size }
+
+fn sweep<V: Ordered + Plain>(
+  items: [Item<V>],
+  rise_to: pure fn(Size, V) -> V uses nothing,
+  fall_from: pure fn(Size, V) -> V uses nothing,
+) -> Draft<V> fails Problem<V> {
+  claim if succeeds { result.values.size == items.size and not items.any(has_nan) }
+  claim if succeeds { is_under_ceilings(items, result.values) }
+  claim if succeeds { obeys_limits(result.values, rise_to, fall_from) }
+  claim if succeeds {
+    is_traced(items, result.values, result.causes, rise_to, fall_from)
+  }
+
+  var draft = sweep_forward(items, rise_to)
+  spec forward = draft
+  draft.sweep_backward(fall_from)
+  proof two_sweeps_suffice(items, forward, draft, rise_to, fall_from)
+  draft
+}
+
+// Only NaN differs from itself.
+fn has_nan<V: Equal>(item: Item<V>) -> Bool {
+  item.ceiling != item.ceiling or (item.floor is some(floor) and floor != floor)
+}
+
+// Takes each value as high as its own ceiling and those before it allow.
+fn sweep_forward<V: Ordered + Plain>(
+  items: [Item<V>],
+  rise_to: pure fn(Size, V) -> V uses nothing,
+) -> Draft<V> fails Problem<V> {
+  claim if succeeds { result.values.size == items.size }
+  claim if succeeds {
+    not items.any(has_nan) and result.is_swept_to(items.size - 1, items, rise_to)
+  }
+
+  if items.find_where(has_nan) is some(at) { fail :not_a_number(at) }
+
+  var values = items.map(item => item.ceiling)
+  var causes = List.filled_by(items.size, at => Size(at))
+  for gap in 0..items.size - 1 {
+    invariant Draft { values, causes }.is_swept_to(gap, items, rise_to)
+
+    reach = rise_to(gap, values[gap])
+    if not (reach >= values[gap]) { fail :bad_rise(gap) }  // Unlike `<`, this catches NaN.
+    if reach < values[gap + 1] {
+      values[gap + 1] = reach
+      causes[gap + 1] = causes[gap]
+    }
+  }
+
+  Draft { values, causes }
+}
+
+// Lowers each value that couldn't fall in time for the next. That never takes it below the next,
+// so it can't make a rise too steep, and one sweep each way is enough.
+fn Draft.sweep_backward<V: Ordered + Plain>(
+  edit self,
+  fall_from: pure fn(Size, V) -> V uses nothing,
+) fails Problem<V> {
+  claim @values.size == old @values.size
+  claim if succeeds { @is_lowered_from(0, old self, fall_from) }
+
+  for gap in reverse 0..@values.size - 1 {
+    invariant @is_lowered_from(gap, old self, fall_from)
+
+    reach = fall_from(gap, @values[gap + 1])
+    if not (reach >= @values[gap + 1]) { fail :bad_fall(gap) }
+    if reach < @values[gap] {
+      @values[gap] = reach
+      @causes[gap] = @causes[gap + 1]
+    }
+  }
+}
