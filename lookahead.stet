@@ -133,6 +133,13 @@ pub fn highest_by<V: Ordered + Plain>(
     }
   }
 
+  claim if fails problem {
+    match problem {
+      :unmet_floors(conflicts) => rules.are_unmet(conflicts, items, rise_to, fall_from)
+      else => rules.is_bad_input(problem, items, rise_to, fall_from)
+    }
+  }
+
   draft = sweep(items, rise_to, fall_from)
   proof causes_bound_rivals(items, draft.values, draft.causes, rise_to, fall_from)
 
@@ -146,6 +153,16 @@ pub fn highest_by<V: Ordered + Plain>(
 
 fn Draft.conflicts<V: Ordered + Plain>(self, items: [Item<V>]) -> List<Conflict<V>> {
   require @values.size == items.size
+  claim every conflict in result {
+    conflict.item < items.size
+      and items[conflict.item].floor is some(floor)
+      and identical(conflict.floor, floor)
+      and conflict.highest < floor
+      and identical(conflict.highest, @values[conflict.item])
+      and conflict.cause == @causes[conflict.item]
+      and identical(conflict.ceiling, items[conflict.cause].ceiling)
+  }
+
   claim every at, item in items {
     if item.floor is some(floor) and @values[at] < floor {
       any conflict in result { conflict.item == at }

@@ -1,6 +1,6 @@
 // The words in which the package states its claims. None of this is compiled, and it shares nothing
 // with the code that it judges.
-import ./lookahead { Item }
+import ./lookahead { Conflict, Item, Problem }
 
 pub spec fn is_under_ceilings<V: Ordered + Plain>(items: [Item<V>], values: [V]) -> Bool {
   values.size == items.size and every at, item in items { values[at] <= item.ceiling }
@@ -81,4 +81,74 @@ pub spec fn is_held_down<V: Ordered + Plain>(
 
 pub spec fn is_no_higher<V: Ordered + Plain>(rival: [V], values: [V]) -> Bool {
   every at, value in values { rival[at] <= value }
+}
+
+// The floor and the ceiling that a conflict quotes are the caller's, and the floor is out of reach.
+pub spec fn quotes_items<V: Ordered + Plain>(conflict: Conflict<V>, items: [Item<V>]) -> Bool {
+  conflict.item < items.size
+    and conflict.cause < items.size
+    and items[conflict.item].floor is some(floor)
+    and floor == conflict.floor
+    and items[conflict.cause].ceiling == conflict.ceiling
+    and conflict.highest < conflict.floor
+}
+
+// The ceiling that a conflict names is enough to keep this rival under the floor.
+pub spec fn binds<V: Ordered + Plain>(conflict: Conflict<V>, rival: [V]) -> Bool {
+  if rival[conflict.cause] <= conflict.ceiling { rival[conflict.item] <= conflict.highest }
+}
+
+// These values reach the height that each conflict quotes, and meet every other floor.
+pub spec fn misses_only<V: Ordered + Plain>(
+  items: [Item<V>],
+  values: [V],
+  conflicts: [Conflict<V>],
+) -> Bool {
+  (every conflict in conflicts { values[conflict.item] == conflict.highest })
+    and every at, item in items {
+      meets_floor(item, values[at]) or any conflict in conflicts { conflict.item == at }
+    }
+}
+
+pub spec fn is_number<V: Ordered + Plain>(item: Item<V>) -> Bool {
+  item.ceiling == item.ceiling and if item.floor is some(floor) { floor == floor } else { true }
+}
+
+// The problem is a real fault in what the caller passed.
+pub spec fn is_bad_input<V: Ordered + Plain>(
+  problem: Problem<V>,
+  items: [Item<V>],
+  rise_to: pure fn(Size, V) -> V uses nothing,
+  fall_from: pure fn(Size, V) -> V uses nothing,
+) -> Bool {
+  match problem {
+    :unmet_floors(_) => false
+    :not_a_number(at) => at < items.size and not is_number(items[at])
+    :bad_rise(gap) => gap < items.size - 1
+      and any value: V { value == value and not (rise_to(gap, value) >= value) }
+    :bad_fall(gap) => gap < items.size - 1
+      and any value: V { value == value and not (fall_from(gap, value) >= value) }
+  }
+}
+
+// There's a floor that can't be met, the list has all such floors and no others, and each names a
+// ceiling that would be enough to rule it out.
+pub spec fn are_unmet<V: Ordered + Plain>(
+  conflicts: [Conflict<V>],
+  items: [Item<V>],
+  rise_to: pure fn(Size, V) -> V uses nothing,
+  fall_from: pure fn(Size, V) -> V uses nothing,
+) -> Bool {
+  conflicts.size > 0
+    and (every conflict in conflicts { quotes_items(conflict, items) })
+    and (every rival: List<V> {
+      if rival.size == items.size and is_rival(rival, rise_to, fall_from) {
+        every conflict in conflicts { binds(conflict, rival) }
+      }
+    })
+    and any values: List<V> {
+      is_under_ceilings(items, values)
+        and obeys_limits(values, rise_to, fall_from)
+        and misses_only(items, values, conflicts)
+    }
 }

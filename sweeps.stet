@@ -17,6 +17,8 @@ fn sweep<V: Ordered + Plain>(
     is_traced(items, result.values, result.causes, rise_to, fall_from)
   }
 
+  claim if fails problem { rules.is_bad_input(problem, items, rise_to, fall_from) }
+
   var draft = sweep_forward(items, rise_to)
   spec forward = draft
   draft.sweep_backward(fall_from)
