@@ -14,6 +14,8 @@ Int is Level {
 // Silence is minus infinity in decibels, and adding infinity to that would give NaN.
 F64 is Level {
   fn plus(self, amount: F64) -> F64 {
+    claim if not (self + amount).is_nan() { result == self + amount }
+
     if amount == F64.infinity() { amount } else { self + amount }
   }
 }

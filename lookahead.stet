@@ -12,7 +12,8 @@ must only panic explicitly
 import ./level { Level }
 import ./phases
 import ./rules {
-  is_held_down, is_no_higher, is_rival, is_traced, is_under_ceilings, meets_floor, obeys_limits,
+  is_held_down, is_no_higher, is_rival, is_traced, is_under_ceilings, meets_floor, obeys_amounts,
+  obeys_limits,
 }
 
 pub type Direction = phases.Direction
@@ -84,12 +85,33 @@ pub fn highest<V: Level>(
     every at, item in items { meets_floor(item, result.values[at]) }
   }
 
+  claim if succeeds { obeys_amounts(result.values, rise, fall) }
   claim if succeeds {
-    obeys_limits(
-      result.values,
-      (gap, before) => before.plus(rise(gap)),
-      (gap, after) => after.plus(fall(gap)),
-    )
+    every rival: List<V> {
+      if rival.size == items.size and obeys_amounts(rival, rise, fall) {
+        is_held_down(items, result.values, result.causes, rival)
+          and if is_under_ceilings(items, rival) { is_no_higher(rival, result.values) }
+      }
+    }
+  }
+
+  claim if fails problem {
+    match problem {
+      :unmet_floors(conflicts) => rules.are_unmet(
+        conflicts,
+        items,
+        (gap, value) => value.plus(rise(gap)),
+        (gap, value) => value.plus(fall(gap)),
+      )
+        and every rival: List<V> {
+          if rival.size == items.size and obeys_amounts(rival, rise, fall) {
+            every conflict in conflicts { rules.binds(conflict, rival) }
+          }
+        }
+      :not_a_number(at) => at < items.size and not rules.is_number(items[at])
+      :bad_rise(gap) => gap < items.size - 1 and not (rise(gap) >= 0)
+      :bad_fall(gap) => gap < items.size - 1 and not (fall(gap) >= 0)
+    }
   }
 
   // highest_by only sees the sums, and a negative amount can vanish in one by rounding.
@@ -98,6 +120,7 @@ pub fn highest<V: Level>(
     if not (fall(gap) >= 0) { fail :bad_fall(gap) }
   }
 
+  proof amounts_keep_the_promise(items.size, rise, fall)
   highest_by(items, (gap, before) => before.plus(rise(gap)), (gap, after) => after.plus(fall(gap)))
 }
 

@@ -2,6 +2,7 @@
 // that it's given, so these give it tables that could hold anything. A call only asks about so many
 // values, and so there's a table that answers as any function would.
 import ./lookahead { Item, Profile }
+import ./rules { is_under_ceilings }
 
 pub fn ints_by(
   items: [Item<Int>],
@@ -27,8 +28,24 @@ pub fn floats_by(
   )
 }
 
+// The package's claims measure a step with its own `plus`, so this says it again without that.
 pub fn ints(items: [Item<Int>], rise: Map<Int, Int>, fall: Map<Int, Int>) -> Profile<Int> {
+  claim if succeeds { keeps_steps(result.values, rise, fall) }
+  claim if succeeds {
+    every rival: List<Int> {
+      if is_under_ceilings(items, rival) and keeps_steps(rival, rise, fall) {
+        every at, value in result.values { rival[at] <= value }
+      }
+    }
+  }
+
   lookahead.highest(items, gap => rise.get(gap) else 0, gap => fall.get(gap) else 0)
+}
+
+spec fn keeps_steps(values: [Int], rise: Map<Int, Int>, fall: Map<Int, Int>) -> Bool {
+  every gap in 0..values.size - 1 {
+    -(fall.get(gap) else 0) <= values[gap + 1] - values[gap] <= (rise.get(gap) else 0)
+  }
 }
 
 pub fn floats(items: [Item<F64>], rise: Map<Int, F64>, fall: Map<Int, F64>) -> Profile<F64> {

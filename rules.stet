@@ -1,5 +1,6 @@
 // The words in which the package states its claims. None of this is compiled, and it shares nothing
 // with the code that it judges.
+import ./level { Level }
 import ./lookahead { Conflict, Item, Problem }
 
 pub spec fn is_under_ceilings<V: Ordered + Plain>(items: [Item<V>], values: [V]) -> Bool {
@@ -24,6 +25,14 @@ pub spec fn obeys_limits<V: Ordered + Plain>(
     is_within(values[gap], values[gap + 1], rise_to(gap, values[gap]))
       and is_within(values[gap + 1], values[gap], fall_from(gap, values[gap + 1]))
   }
+}
+
+pub spec fn obeys_amounts<V: Level>(
+  values: [V],
+  rise: pure fn(Size) -> V uses nothing,
+  fall: pure fn(Size) -> V uses nothing,
+) -> Bool {
+  obeys_limits(values, (gap, value) => value.plus(rise(gap)), (gap, value) => value.plus(fall(gap)))
 }
 
 // Each value is either its own ceiling, or as far as the limit allows from the neighbor that lies

@@ -132,3 +132,17 @@ proof fn cause_bounds_rival<V: Ordered + Plain>(
     cause_bounds_rival(items, values, causes, rise_to, fall_from, rival, at + 1)
   }
 }
+
+// Adding a fixed amount never takes a higher value less far, even with rounding.
+proof fn amounts_keep_the_promise<V: Level>(
+  size: Size,
+  rise: pure fn(Size) -> V uses nothing,
+  fall: pure fn(Size) -> V uses nothing,
+) {
+  require every gap in 0..size - 1 { rise(gap) >= 0 and fall(gap) >= 0 }
+  claim every rival: List<V> {
+    if rival.size == size and obeys_amounts(rival, rise, fall) {
+      is_rival(rival, (gap, value) => value.plus(rise(gap)), (gap, value) => value.plus(fall(gap)))
+    }
+  }
+}
