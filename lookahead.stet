@@ -95,6 +95,10 @@ pub fn highest<V: Level>(
     }
   }
 
+  claim if succeeds {
+    rules.are_phases_of(result.phases, result.values, result.causes)
+  }
+
   claim if fails problem {
     match problem {
       :unmet_floors(conflicts) => rules.are_unmet(
@@ -154,6 +158,10 @@ pub fn highest_by<V: Ordered + Plain>(
           and if is_under_ceilings(items, rival) { is_no_higher(rival, result.values) }
       }
     }
+  }
+
+  claim if succeeds {
+    rules.are_phases_of(result.phases, result.values, result.causes)
   }
 
   claim if fails problem {

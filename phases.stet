@@ -1,4 +1,5 @@
 // Divides a profile into stretches in which the value rises, holds or falls.
+import ./rules { are_phases_of, covers, describes }
 
 pub type Direction = rising | holding | falling
 
@@ -14,9 +15,14 @@ pub data Phase {
 
 pub fn divide<V: Ordered>(values: [V], causes: [Size]) -> List<Phase> {
   require causes.size == values.size
+  claim are_phases_of(result, values, causes)
 
   var phases = List<Phase>(), first: Size = 0
   while first + 1 < values.size {
+    invariant covers(phases, first) and (first == 0 or first < values.size)
+    invariant every phase in phases { describes(phase, values, causes) }
+    decreases values.size - first
+
     phase = if values[first] < values[first + 1] {
       rise_from(values, causes, first)
     } else if values[first] > values[first + 1] {
@@ -35,6 +41,8 @@ pub fn divide<V: Ordered>(values: [V], causes: [Size]) -> List<Phase> {
 // A step up is explained by what holds down its start. Its end may just be the next ceiling.
 fn rise_from<V: Ordered>(values: [V], causes: [Size], first: Size) -> Phase {
   require first + 1 < values.size, causes.size == values.size
+  claim result.first == first and first < result.last < values.size
+  claim if values[first] < values[first + 1] { describes(result, values, causes) }
 
   cause = causes[first]
   var last = first + 1
@@ -48,6 +56,8 @@ fn rise_from<V: Ordered>(values: [V], causes: [Size], first: Size) -> Phase {
 // Likewise, a step down is explained by what holds down its end.
 fn fall_from<V: Ordered>(values: [V], causes: [Size], first: Size) -> Phase {
   require first + 1 < values.size, causes.size == values.size
+  claim result.first == first and first < result.last < values.size
+  claim if values[first] > values[first + 1] { describes(result, values, causes) }
 
   cause = causes[first + 1]
   var last = first + 1
@@ -62,6 +72,10 @@ fn fall_from<V: Ordered>(values: [V], causes: [Size], first: Size) -> Phase {
 // It names its first item that's at its own ceiling, or else what holds down its start.
 fn hold_from<V: Ordered>(values: [V], causes: [Size], first: Size) -> Phase {
   require first + 1 < values.size, causes.size == values.size
+  claim result.first == first and first < result.last < values.size
+  claim if not (values[first] < values[first + 1] or values[first] > values[first + 1]) {
+    describes(result, values, causes)
+  }
 
   var last = first + 1
   while last + 1 < values.size and values[last] == values[last + 1] { last += 1 }

@@ -1,7 +1,7 @@
 // The words in which the package states its claims. None of this is compiled, and it shares nothing
 // with the code that it judges.
 import ./level { Level }
-import ./lookahead { Conflict, Item, Problem }
+import ./lookahead { Conflict, Item, Phase, Problem }
 
 pub spec fn is_under_ceilings<V: Ordered + Plain>(items: [Item<V>], values: [V]) -> Bool {
   values.size == items.size and every at, item in items { values[at] <= item.ceiling }
@@ -160,4 +160,32 @@ pub spec fn are_unmet<V: Ordered + Plain>(
         and obeys_limits(values, rise_to, fall_from)
         and misses_only(items, values, conflicts)
     }
+}
+
+// The phases run from the first item to the item `end`, each starting where the one before ended.
+pub spec fn covers(phases: [Phase], end: Int) -> Bool {
+  if phases.size == 0 { return end <= 0 }
+  phases[0].first == 0
+    and phases[phases.size - 1].last == end
+    and every i in 1..phases.size { phases[i].first == phases[i - 1].last }
+}
+
+// Every step in the phase goes the way that it says. Its cause holds down the lower end of each
+// step, or in a hold, one of the items.
+pub spec fn describes<V: Ordered>(phase: Phase, values: [V], causes: [Size]) -> Bool {
+  phase.first < phase.last < values.size and causes.size == values.size and match phase.direction {
+    :rising => every gap in phase.first..phase.last {
+      values[gap] < values[gap + 1] and causes[gap] == phase.cause
+    }
+    :falling => every gap in phase.first..phase.last {
+      values[gap] > values[gap + 1] and causes[gap + 1] == phase.cause
+    }
+    :holding => (every gap in phase.first..phase.last {
+      not (values[gap] < values[gap + 1] or values[gap] > values[gap + 1])
+    }) and any at in phase.first..=phase.last { causes[at] == phase.cause }
+  }
+}
+
+pub spec fn are_phases_of<V: Ordered>(phases: [Phase], values: [V], causes: [Size]) -> Bool {
+  covers(phases, values.size - 1) and every phase in phases { describes(phase, values, causes) }
 }
