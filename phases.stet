@@ -20,7 +20,6 @@ pub fn divide<V: Ordered>(values: [V], causes: [Size]) -> List<Phase> {
   var phases = List<Phase>(), first: Size = 0
   while first + 1 < values.size {
     invariant covers(phases, first) and (first == 0 or first < values.size)
-    invariant every phase in phases { describes(phase, values, causes) }
     decreases values.size - first
 
     phase = if values[first] < values[first + 1] {

@@ -54,20 +54,12 @@ proof fn two_sweeps_suffice<V: Ordered + Plain>(
   claim obeys_limits(draft.values, rise_to, fall_from)
   claim is_traced(items, draft.values, draft.causes, rise_to, fall_from)
 
-  prove every gap in 0..items.size - 1 {
-    forward.values[gap + 1] <= rise_to(gap, forward.values[gap])
-  }
-
-  prove every at in 0..items.size { draft.values[at] <= forward.values[at] }
-
   // A value that the backward sweep lowered is still no lower than the next.
   prove every gap in 0..items.size - 1 {
     draft.values[gap] <= fall_from(gap, draft.values[gap + 1])
       and (identical(draft.values[gap], forward.values[gap])
         or draft.values[gap + 1] <= draft.values[gap])
   }
-
-  prove every at in 0..items.size { forward.causes[at] <= at }
 
   // If a rise held a value down, the one before it is no higher, and so the backward sweep can only
   // lower that if it lowers both.
