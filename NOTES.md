@@ -12,3 +12,9 @@
 4. The item that's named as a value's cause really does hold it down.
 5. I never get a profile that's under a floor. I'm told of each floor that can't be met and the ceiling responsible, and never of one that can.
 6. The phases cover every gap once, in order, and each says truly which way the value goes and why.
+
+## Other rules
+- Bad input is reported before any unmet floor, and only one fault in it is named.
+- `highest_by` only finds a bad limit at the values that it asks about, which is one for each gap in each direction.
+- `highest` asks for each gap's amounts twice. Neither call asks about a gap after the last item.
+- Floats are compared exactly, so a floor that's missed by a rounding error is unmet, and a step of that size is a rise or a fall.

@@ -1,2 +1,66 @@
 # lookahead
-Finds the highest values along a list that respect each item's ceiling, and limits on rising and falling.
+A conveyor must slow well before a tight bend, and a sound level must dip before a loud peak arrives. This package finds the highest values along a list that respect each item's ceiling, and limits on rising and falling. It also names the distant item that holds each one down.
+
+Add it to your program with `stet add DIR you/lookahead`, where DIR is this folder. Then:
+
+```stet
+import you/lookahead { Item }
+
+fn main() {
+  items = [9, 9, 9, 9, 1, 9, 9, 9].map(ceiling => Item { ceiling })
+  profile = lookahead.highest(items, rise: _ => 3, fall: _ => 2)
+
+  Console.print("{profile.values}")  // [9, 7, 5, 3, 1, 4, 7, 9]
+  Console.print("{profile.causes}")  // [0, 4, 4, 4, 4, 4, 4, 7]
+  for phase in profile.phases {
+    // falling from 0 to 4 for item 4, and then rising from 4 to 7 for item 4
+    Console.print("{phase.direction} from {phase.first} to {phase.last} for item {phase.cause}")
+  }
+}
+```
+
+demo/main.stet plans a conveyor's speeds, and handles a floor that can't be met. Run it with `stet build demo/main.stet -o tmp/demo && tmp/demo`.
+
+## The two calls
+Each takes a list of `Item { ceiling, floor }`, where the floor is optional. Items are numbered from 0, and gap n lies between item n and item n + 1. The limits say nothing about what happens inside a gap. To start or end at a given value, make it that item's ceiling and its floor.
+
+**`highest(items, rise, fall)`** is for Int, F64 and F32. The value may go up by `rise(gap)` across a gap, or down by `fall(gap)`. Use infinity or the largest Int for no limit, or for no ceiling. With floats, the most that a step can reach is `value + amount`, rounded as usual.
+
+**`highest_by(items, rise_to, fall_from)`** is for limits that depend on the value, and takes any plain type that has an order, such as a Decimal or a Duration.
+- `rise_to(gap, before)` is the most that the value may be after the gap, given the value before it.
+- `fall_from(gap, after)` is the most that it may be before the gap, given the value after it.
+
+For a speed, each is `(speed * speed + 2.0 * rate * distance).sqrt()`, at the rate of speeding up or of braking. **You promise that neither returns less for a higher value,** among the values that you care about. That isn't checked. If you break it, the profile still obeys every limit, but there may be a higher one, or one that meets a floor that was refused.
+
+Both take time in proportion to the list's length. Ten million items take about 0.1 s (bench/main.stet).
+
+## What you get
+| Field | What it holds |
+|-|-|
+| `values` | The highest value that each item can have. |
+| `causes` | For each item, the item whose ceiling holds it down. In a tie that's the item itself, or else the nearest before it, or else the nearest after it. |
+| `phases` | The stretches in which the value is `:rising`, `:holding` or `:falling`, each from the item `first` to the item `last`, with a `cause`. Neighbors share an item. A list of one item has none. |
+
+A rising phase's cause is the ceiling that it's climbing away from, and a falling phase's is the one that it's falling for. Where that changes, a new phase starts. A holding phase lasts as long as the value stays the same. Its cause is its first item that's at its own ceiling, or if there's none, the cause of its first item.
+
+Otherwise the call fails with a `Problem`, which prints as a sentence.
+
+| Problem | When |
+|-|-|
+| `:unmet_floors(conflicts)` | Some floors can't be met. Each has a `Conflict` with the `item`, its `floor`, the `highest` that it can be, and the `cause` whose `ceiling` is responsible. |
+| `:bad_rise(gap)`, `:bad_fall(gap)` | An amount is negative or NaN. For `highest_by`, a function returned NaN, or less than it was given. |
+| `:not_a_number(item)` | A ceiling or a floor is NaN. |
+
+## What's proved
+These are proved for lists of Int and of F64, of any length, with any limits (rules.stet and proved.stet).
+- No value is above its ceiling or under its floor, and no step breaks a limit on rising or falling.
+- No valid profile is higher at any item.
+- The ceiling that's named as a value's cause would hold it that low even without the other ceilings.
+- A report of unmet floors lists all the floors that can't be met and no others, each with a ceiling that's enough to rule it out. Any other refusal points to a real fault in the input.
+- The phases cover every gap once, in order. Every step goes the way that its phase says, and a phase's cause holds down the lower end of each of its steps, or in a hold, one of its items.
+- The package's own indexes and sums never panic.
+
+For `highest_by`, the second and third, and that a reported floor can't be met, rest on your promise above.
+
+## What's only tested
+The tests compare the package with a search through every profile of short lists, and with a formula on longer ones. Only they cover other types of value, which cause wins a tie, which item a hold names, that phases are as long as they can be, the order of conflicts, that bad input is always refused, and the messages.
