@@ -52,7 +52,7 @@ Otherwise the call fails with a `Problem`, which prints as a sentence.
 | `:not_a_number(item)` | A ceiling or a floor is NaN. |
 
 ## What's proved
-These are proved for lists of Int and of F64, of any length, with any limits (rules.stet and proved.stet).
+These are proved for lists of Int, F64 and F32, of any length, with any limits (rules.stet and proved.stet).
 - No value is above its ceiling or under its floor, and no step breaks a limit on rising or falling.
 - No valid profile is higher at any item.
 - The ceiling that's named as a value's cause would hold it that low even without the other ceilings.

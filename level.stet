@@ -22,6 +22,8 @@ F64 is Level {
 
 F32 is Level {
   fn plus(self, amount: F32) -> F32 {
+    claim if not (self + amount).is_nan() { result == self + amount }
+
     if amount == F32.infinity() { amount } else { self + amount }
   }
 }

@@ -28,6 +28,18 @@ pub fn floats_by(
   )
 }
 
+pub fn narrow_floats_by(
+  items: [Item<F32>],
+  rise_to: Map<(Int, u32), F32>,
+  fall_from: Map<(Int, u32), F32>,
+) -> Profile<F32> {
+  lookahead.highest_by(
+    items,
+    (gap, value) => rise_to.get((gap, value.bits())) else value,
+    (gap, value) => fall_from.get((gap, value.bits())) else value,
+  )
+}
+
 // The package's claims measure a step with its own `plus`, so this says it again without that.
 pub fn ints(items: [Item<Int>], rise: Map<Int, Int>, fall: Map<Int, Int>) -> Profile<Int> {
   claim if succeeds { keeps_steps(result.values, rise, fall) }
@@ -49,5 +61,9 @@ spec fn keeps_steps(values: [Int], rise: Map<Int, Int>, fall: Map<Int, Int>) -> 
 }
 
 pub fn floats(items: [Item<F64>], rise: Map<Int, F64>, fall: Map<Int, F64>) -> Profile<F64> {
+  lookahead.highest(items, gap => rise.get(gap) else 0.0, gap => fall.get(gap) else 0.0)
+}
+
+pub fn narrow_floats(items: [Item<F32>], rise: Map<Int, F32>, fall: Map<Int, F32>) -> Profile<F32> {
   lookahead.highest(items, gap => rise.get(gap) else 0.0, gap => fall.get(gap) else 0.0)
 }
