@@ -8,13 +8,18 @@ pub trait Level: Number + Plain {
 
 // No ceiling is above the largest Int, so a sum that stops there rules out nothing.
 Int is Level {
-  fn plus(self, amount: Int) -> Int { @saturating_add(amount) }
+  fn plus(self, amount: Int) -> Int {
+    claim if amount >= 0 { result == min(self + amount, Int.max_value()) }
+
+    @saturating_add(amount)
+  }
 }
 
 // Silence is minus infinity in decibels, and adding infinity to that would give NaN.
 F64 is Level {
   fn plus(self, amount: F64) -> F64 {
     claim if not (self + amount).is_nan() { result == self + amount }
+    claim if amount == F64.infinity() { result == F64.infinity() }
 
     if amount == F64.infinity() { amount } else { self + amount }
   }
@@ -23,6 +28,7 @@ F64 is Level {
 F32 is Level {
   fn plus(self, amount: F32) -> F32 {
     claim if not (self + amount).is_nan() { result == self + amount }
+    claim if amount == F32.infinity() { result == F32.infinity() }
 
     if amount == F32.infinity() { amount } else { self + amount }
   }

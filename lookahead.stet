@@ -85,6 +85,10 @@ pub fn highest<V: Level>(
     every at, item in items { meets_floor(item, result.values[at]) }
   }
 
+  claim if succeeds {
+    every gap in 0..items.size - 1 { rise(gap) >= 0 and fall(gap) >= 0 }
+  }
+
   claim if succeeds { obeys_amounts(result.values, rise, fall) }
   claim if succeeds {
     every rival: List<V> {

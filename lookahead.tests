@@ -114,6 +114,25 @@ test "infinity means no limit, or no ceiling" {
   expect highest(narrow, _ => F32.infinity(), _ => 2.0).values[1..] == [3.0, 2.0, 0.0]
 }
 
+test "no limit lets a level leave silence for any ceiling, in either direction" {
+  wide = F64.infinity()
+  for peak in [1e300, wide] {
+    expect highest(under([-wide, peak, -wide]), _ => wide, _ => wide).values == [-wide, peak, -wide]
+  }
+
+  narrow = F32.infinity()
+  for peak in [1e38, narrow] {
+    expect highest(under([-narrow, peak, -narrow]), _ => narrow, _ => narrow).values
+      == [-narrow, peak, -narrow]
+  }
+}
+
+test "any other limit never leaves silence" {
+  (silence, most) = (-F64.infinity(), F64.max_value())
+  profile = highest(under([0.0, silence, 0.0]), _ => most, _ => most)
+  expect profile.values == [silence, silence, silence] and profile.causes == [1, 1, 1]
+}
+
 test "NaN is refused, wherever it comes from" {
   nan = 0.0 / 0.0
   items = under([1.0, 2.0, 3.0])

@@ -1,8 +1,9 @@
 // This file is only here for its proofs. A generic function is proved for the types and closures
 // that it's given, so these give it tables that could hold anything. A call only asks about so many
 // values, and so there's a table that answers as any function would.
+import ./level { Level }
 import ./lookahead { Item, Profile }
-import ./rules { is_under_ceilings }
+import ./rules { is_no_higher, is_under_ceilings, meets_floor, obeys_amounts }
 
 pub fn ints_by(
   items: [Item<Int>],
@@ -40,18 +41,53 @@ pub fn narrow_floats_by(
   )
 }
 
-// The package's claims measure a step with its own `plus`, so this says it again without that.
+// The package's claims measure a step with its own `plus`. So these three say the main rules again
+// without it, and that the call succeeds whenever some profile would do.
 pub fn ints(items: [Item<Int>], rise: Map<Int, Int>, fall: Map<Int, Int>) -> Profile<Int> {
   claim if succeeds { keeps_steps(result.values, rise, fall) }
-  claim if succeeds {
-    every rival: List<Int> {
-      if is_under_ceilings(items, rival) and keeps_steps(rival, rise, fall) {
-        every at, value in result.values { rival[at] <= value }
+  claim every rival: List<Int> {
+    if is_under_ceilings(items, rival) and keeps_steps(rival, rise, fall) {
+      if succeeds {
+        is_no_higher(rival, result.values)
+      } else {
+        not (meets_floors(items, rival) and are_amounts(items.size, rise, fall))
       }
     }
   }
 
   lookahead.highest(items, gap => rise.get(gap) else 0, gap => fall.get(gap) else 0)
+}
+
+pub fn floats(items: [Item<F64>], rise: Map<Int, F64>, fall: Map<Int, F64>) -> Profile<F64> {
+  claim if succeeds { keeps_rounded_steps(result.values, rise, fall) }
+  claim every rival: List<F64> {
+    if is_under_ceilings(items, rival) and keeps_rounded_steps(rival, rise, fall) {
+      if succeeds {
+        is_no_higher(rival, result.values)
+      } else {
+        not (meets_floors(items, rival) and are_amounts(items.size, rise, fall))
+      }
+    }
+  }
+
+  proof plus_is_the_sum(items, rise, fall)
+  lookahead.highest(items, gap => rise.get(gap) else 0.0, gap => fall.get(gap) else 0.0)
+}
+
+pub fn narrow_floats(items: [Item<F32>], rise: Map<Int, F32>, fall: Map<Int, F32>) -> Profile<F32> {
+  claim if succeeds { keeps_rounded_steps(result.values, rise, fall) }
+  claim every rival: List<F32> {
+    if is_under_ceilings(items, rival) and keeps_rounded_steps(rival, rise, fall) {
+      if succeeds {
+        is_no_higher(rival, result.values)
+      } else {
+        not (meets_floors(items, rival) and are_amounts(items.size, rise, fall))
+      }
+    }
+  }
+
+  proof plus_is_the_sum(items, rise, fall)
+  lookahead.highest(items, gap => rise.get(gap) else 0.0, gap => fall.get(gap) else 0.0)
 }
 
 spec fn keeps_steps(values: [Int], rise: Map<Int, Int>, fall: Map<Int, Int>) -> Bool {
@@ -60,10 +96,27 @@ spec fn keeps_steps(values: [Int], rise: Map<Int, Int>, fall: Map<Int, Int>) -> 
   }
 }
 
-pub fn floats(items: [Item<F64>], rise: Map<Int, F64>, fall: Map<Int, F64>) -> Profile<F64> {
-  lookahead.highest(items, gap => rise.get(gap) else 0.0, gap => fall.get(gap) else 0.0)
+// Minus infinity plus infinity is NaN, and nothing is above that, so no limit allows any step.
+spec fn keeps_rounded_steps<V: Number>(values: [V], rise: Map<Int, V>, fall: Map<Int, V>) -> Bool {
+  every gap in 0..values.size - 1 {
+    not (values[gap + 1] > values[gap] + (rise.get(gap) else 0))
+      and not (values[gap] > values[gap + 1] + (fall.get(gap) else 0))
+  }
 }
 
-pub fn narrow_floats(items: [Item<F32>], rise: Map<Int, F32>, fall: Map<Int, F32>) -> Profile<F32> {
-  lookahead.highest(items, gap => rise.get(gap) else 0.0, gap => fall.get(gap) else 0.0)
+spec fn meets_floors<V: Number>(items: [Item<V>], values: [V]) -> Bool {
+  every at, item in items { meets_floor(item, values[at]) }
+}
+
+spec fn are_amounts<V: Number>(size: Int, rise: Map<Int, V>, fall: Map<Int, V>) -> Bool {
+  every gap in 0..size - 1 { (rise.get(gap) else 0) >= 0 and (fall.get(gap) else 0) >= 0 }
+}
+
+proof fn plus_is_the_sum<V: Level>(items: [Item<V>], rise: Map<Int, V>, fall: Map<Int, V>) {
+  claim every values: List<V> {
+    if are_amounts(items.size, rise, fall) and is_under_ceilings(items, values) {
+      keeps_rounded_steps(values, rise, fall)
+        == obeys_amounts(values, gap => rise.get(gap) else 0, gap => fall.get(gap) else 0)
+    }
+  }
 }
