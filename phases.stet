@@ -1,5 +1,5 @@
 // Divides a profile into stretches in which the value rises, holds or falls.
-import ./rules { are_phases_of, covers, describes }
+import ./rules { are_phases_of, covers, describes, is_complete }
 
 pub type Direction = rising | holding | falling
 
@@ -41,6 +41,7 @@ pub fn divide<V: Ordered>(values: [V], causes: [Size]) -> List<Phase> {
 fn rise_from<V: Ordered>(values: [V], causes: [Size], first: Size) -> Phase {
   require first + 1 < values.size, causes.size == values.size
   claim result.first == first and first < result.last < values.size
+  claim is_complete(result, values, causes)
   claim if values[first] < values[first + 1] { describes(result, values, causes) }
 
   cause = causes[first]
@@ -56,6 +57,7 @@ fn rise_from<V: Ordered>(values: [V], causes: [Size], first: Size) -> Phase {
 fn fall_from<V: Ordered>(values: [V], causes: [Size], first: Size) -> Phase {
   require first + 1 < values.size, causes.size == values.size
   claim result.first == first and first < result.last < values.size
+  claim is_complete(result, values, causes)
   claim if values[first] > values[first + 1] { describes(result, values, causes) }
 
   cause = causes[first + 1]
@@ -72,6 +74,7 @@ fn fall_from<V: Ordered>(values: [V], causes: [Size], first: Size) -> Phase {
 fn hold_from<V: Ordered>(values: [V], causes: [Size], first: Size) -> Phase {
   require first + 1 < values.size, causes.size == values.size
   claim result.first == first and first < result.last < values.size
+  claim is_complete(result, values, causes)
   claim if not (values[first] < values[first + 1] or values[first] > values[first + 1]) {
     describes(result, values, causes)
   }

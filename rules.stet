@@ -186,6 +186,19 @@ pub spec fn describes<V: Ordered>(phase: Phase, values: [V], causes: [Size]) -> 
   }
 }
 
+// The phase couldn't take in the next gap too, which goes another way or has another cause.
+pub spec fn is_complete<V: Ordered>(phase: Phase, values: [V], causes: [Size]) -> Bool {
+  end = phase.last
+  if end + 1 >= values.size or causes.size != values.size { return true }
+  match phase.direction {
+    :rising => not (values[end] < values[end + 1] and causes[end] == phase.cause)
+    :falling => not (values[end] > values[end + 1] and causes[end + 1] == phase.cause)
+    :holding => values[end] != values[end + 1]
+  }
+}
+
 pub spec fn are_phases_of<V: Ordered>(phases: [Phase], values: [V], causes: [Size]) -> Bool {
-  covers(phases, values.size - 1) and every phase in phases { describes(phase, values, causes) }
+  covers(phases, values.size - 1) and every phase in phases {
+    describes(phase, values, causes) and is_complete(phase, values, causes)
+  }
 }

@@ -32,3 +32,13 @@ test "a hold that touches no ceiling names what holds down its start" {
   expect phases_of([0, 9, 9, 0], 1, 1)
     == ["rising 0-1 by 0", "holding 1-2 by 0", "falling 2-3 by 3"]
 }
+
+test "a long rise, hold or fall is one phase" {
+  length = each(9, 17, 300, 70_000)
+  ceilings = [0] + List.filled(3 * length - 1, length) + [0]
+  expect phases_of(ceilings, 1, 1) == [
+    "rising 0-{length} by 0",
+    "holding {length}-{2 * length} by {length}",
+    "falling {2 * length}-{3 * length} by {3 * length}",
+  ]
+}
