@@ -1,5 +1,5 @@
 // Divides a profile into stretches in which the value rises, holds or falls.
-import ./rules { are_phases_of, covers, describes, is_complete }
+import ./rules { are_phases_of, covers, describes, is_complete, names_first_ceiling }
 
 pub type Direction = rising | holding | falling
 
@@ -78,6 +78,8 @@ fn hold_from<V: Ordered>(values: [V], causes: [Size], first: Size) -> Phase {
   claim if not (values[first] < values[first + 1] or values[first] > values[first + 1]) {
     describes(result, values, causes)
   }
+
+  claim names_first_ceiling(result, causes)
 
   var last = first + 1
   while last + 1 < values.size and values[last] == values[last + 1] { last += 1 }

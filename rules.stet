@@ -197,8 +197,24 @@ pub spec fn is_complete<V: Ordered>(phase: Phase, values: [V], causes: [Size]) -
   }
 }
 
+// A hold names its first item that's its own cause, or if there's none, the cause of its first
+// item.
+pub spec fn names_first_ceiling(hold: Phase, causes: [Size]) -> Bool {
+  Phase { first, last, cause, .. } = hold
+  first <= last < causes.size
+    and if any at in first..=last { causes[at] == at } {
+      first <= cause <= last
+        and causes[cause] == cause
+        and every at in first..cause { causes[at] != at }
+    } else {
+      cause == causes[first]
+    }
+}
+
 pub spec fn are_phases_of<V: Ordered>(phases: [Phase], values: [V], causes: [Size]) -> Bool {
   covers(phases, values.size - 1) and every phase in phases {
-    describes(phase, values, causes) and is_complete(phase, values, causes)
+    describes(phase, values, causes)
+      and is_complete(phase, values, causes)
+      and if phase.direction is :holding { names_first_ceiling(phase, causes) }
   }
 }

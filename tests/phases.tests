@@ -42,3 +42,17 @@ test "a long rise, hold or fall is one phase" {
     "falling {2 * length}-{3 * length} by {3 * length}",
   ]
 }
+
+test "a hold finds the ceiling that it runs along, however late that comes" {
+  // With no rise allowed, the first ceiling alone would keep all the rest at 2.
+  length = each(3, 40, 5_000)
+  ceilings = [0] + List.filled(length, 9) + [2, 9, 2]
+  profile = lookahead.highest(
+    ceilings.map(ceiling => Item { ceiling }),
+    gap => if gap == 0 { 2 } else { 0 },
+    _ => 9,
+  )
+
+  expect profile.phases[1..]
+    == [lookahead.Phase { direction: :holding, first: 1, last: length + 3, cause: length + 1 }]
+}
