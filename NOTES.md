@@ -3,6 +3,7 @@
 ## Open questions
 - **May a limit depend on the value as well as the gap?** The spec doesn't say, but a conveyor needs it, since braking over a distance takes off less speed the faster it's going. So there are two calls: one for a fixed amount at each gap, and one for limits that depend on the value. With the second, a highest profile need only exist if a higher value never reaches less far than a lower one. That can't be checked, so it's the caller's promise. Rules 1 and 2 don't rest on it.
 - **May a limit force the value to move,** as a negative rise would? The spec says how much a value "may" rise or fall, so holding is always allowed, and such a limit is refused.
+- **Should a bad `rise_to` be forgiven at a value that a later ceiling rules out?** It's asked before later ceilings have counted, so it can be refused at a value that the finished profile wouldn't have. That's kept, since the function has broken its stated rule at a value that's under the item's ceiling and within reach of the items before.
 - **What is the cause of a phase whose items are held down by different ceilings?** A rise or a fall is split where its cause changes. A hold is kept whole. README.md says which item each names.
 
 ## Rules that must always hold
@@ -15,6 +16,5 @@
 
 ## Other rules
 - Bad input is reported before any unmet floor, and only one fault in it is named.
-- `highest_by` only finds a bad limit at the values that it asks about, which is one for each gap in each direction.
 - `highest` asks for each gap's amounts twice. Neither call asks about a gap after the last item.
 - Floats are compared exactly, so a floor that's missed by a rounding error is unmet, and a step of that size is a rise or a fall.

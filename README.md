@@ -51,12 +51,15 @@ Otherwise the call fails with a `Problem`, which prints as a sentence.
 | `:bad_rise(gap)`, `:bad_fall(gap)` | An amount is negative or NaN. For `highest_by`, a function returned NaN, or less than it was given. |
 | `:not_a_number(item)` | A ceiling or a floor is NaN. |
 
+`highest_by` asks each function about one value at each gap, and what it would return for any other can't get the call refused. `fall_from` is given the later item's final value. `rise_to` is given the most that the earlier item can rise to under its own ceiling and those before it, which may be more than it ends up with.
+
 ## What's proved
 These are proved for lists of Int, F64 and F32, of any length, with any limits (rules.stet and proved.stet).
 - No value is above its ceiling or under its floor, and no step breaks a limit on rising or falling.
 - No valid profile is higher at any item.
 - The ceiling that's named as a value's cause would hold it that low even without the other ceilings.
-- A report of unmet floors lists all the floors that can't be met and no others, each with a ceiling that's enough to rule it out. Any other refusal points to a real fault in the input.
+- A report of unmet floors lists all the floors that can't be met and no others, each with a ceiling that's enough to rule it out.
+- Any other refusal points to a real fault in the input. A function is only blamed for what it returns at the one value described above.
 - The phases cover every gap once, in order, and each is as long as it can be. Every step goes the way that its phase says, and a phase's cause holds down the lower end of each of its steps, or in a hold, is the item described above.
 - The package's own indexes and sums never panic.
 

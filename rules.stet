@@ -123,7 +123,49 @@ pub spec fn is_number<V: Ordered + Plain>(item: Item<V>) -> Bool {
   item.ceiling == item.ceiling and if item.floor is some(floor) { floor == floor } else { true }
 }
 
-// The problem is a real fault in what the caller passed.
+// The limit lets `from` at least hold, and `to` is the lower of that reach and `top`.
+pub spec fn is_full_step<V: Ordered + Plain>(from: V, to: V, reach: V, top: V) -> Bool {
+  from <= reach and identical(to, if reach < top { reach } else { top })
+}
+
+// Up to the item `end`, each value is as high as its own ceiling and those before it allow. Only
+// one list of values is, as far as that goes.
+pub spec fn is_risen_to<V: Ordered + Plain>(
+  end: Int,
+  risen: [V],
+  items: [Item<V>],
+  rise_to: pure fn(Size, V) -> V uses nothing,
+) -> Bool {
+  risen.size == items.size
+    and end < items.size
+    and (items.size == 0 or identical(risen[0], items[0].ceiling))
+    and every gap in 0..end {
+      is_full_step(risen[gap], risen[gap + 1], rise_to(gap, risen[gap]), items[gap + 1].ceiling)
+    }
+}
+
+// From the item `start` on, each of those is lowered just enough to fall in time for the next.
+pub spec fn is_settled_from<V: Ordered + Plain>(
+  start: Size,
+  settled: [V],
+  risen: [V],
+  fall_from: pure fn(Size, V) -> V uses nothing,
+) -> Bool {
+  last = risen.size - 1
+  settled.size == risen.size
+    and (last < 0 or identical(settled[last], risen[last]))
+    and every gap in start..last {
+      is_full_step(settled[gap + 1], settled[gap], fall_from(gap, settled[gap + 1]), risen[gap])
+    }
+}
+
+// The value is a number, and its limit gave NaN or a lower one.
+pub spec fn is_bad_reach<V: Ordered + Plain>(value: V, reach: V) -> Bool {
+  value == value and not (reach >= value)
+}
+
+// The problem is a real fault in what the caller passed. A limit is only to blame for what it
+// returns at the one value that these items bring to its gap.
 pub spec fn is_bad_input<V: Ordered + Plain>(
   problem: Problem<V>,
   items: [Item<V>],
@@ -133,10 +175,15 @@ pub spec fn is_bad_input<V: Ordered + Plain>(
   match problem {
     :unmet_floors(_) => false
     :not_a_number(at) => at < items.size and not is_number(items[at])
-    :bad_rise(gap) => gap < items.size - 1
-      and any value: V { value == value and not (rise_to(gap, value) >= value) }
-    :bad_fall(gap) => gap < items.size - 1
-      and any value: V { value == value and not (fall_from(gap, value) >= value) }
+    :bad_rise(gap) => gap < items.size - 1 and any risen: List<V> {
+      is_risen_to(gap, risen, items, rise_to) and is_bad_reach(risen[gap], rise_to(gap, risen[gap]))
+    }
+    :bad_fall(gap) => gap < items.size - 1 and any risen: List<V> {
+      is_risen_to(items.size - 1, risen, items, rise_to) and any settled: List<V> {
+        is_settled_from(gap + 1, settled, risen, fall_from)
+          and is_bad_reach(settled[gap + 1], fall_from(gap, settled[gap + 1]))
+      }
+    }
   }
 }
 

@@ -41,6 +41,10 @@ fn sweep_forward<V: Ordered + Plain>(
     not items.any(has_nan) and result.is_swept_to(items.size - 1, items, rise_to)
   }
 
+  claim if succeeds {
+    rules.is_risen_to(items.size - 1, result.values, items, rise_to)
+  }
+
   if items.find_where(has_nan) is some(at) { fail :not_a_number(at) }
 
   var values = items.map(item => item.ceiling)
@@ -48,6 +52,7 @@ fn sweep_forward<V: Ordered + Plain>(
   for gap in 0..items.size - 1 {
     invariant Draft { values, causes }.is_swept_to(gap, items, rise_to)
 
+    prove rules.is_risen_to(gap, values, items, rise_to)
     reach = rise_to(gap, values[gap])
     if not (reach >= values[gap]) { fail :bad_rise(gap) }  // Unlike `<`, this catches NaN.
     if reach < values[gap + 1] {
@@ -67,6 +72,12 @@ fn Draft.sweep_backward<V: Ordered + Plain>(
 ) fails Problem<V> {
   claim @values.size == old @values.size
   claim if succeeds { @is_lowered_from(0, old self, fall_from) }
+  claim if fails problem {
+    problem is :bad_fall(gap)
+      and gap < @values.size - 1
+      and rules.is_settled_from(gap + 1, @values, old @values, fall_from)
+      and not (fall_from(gap, @values[gap + 1]) >= @values[gap + 1])
+  }
 
   for gap in reverse 0..@values.size - 1 {
     invariant @is_lowered_from(gap, old self, fall_from)

@@ -138,3 +138,18 @@ proof fn amounts_keep_the_promise<V: Level>(
     }
   }
 }
+
+// Nor does it take a value down, so good amounts are never refused later.
+proof fn amounts_let_values_hold<V: Level>(
+  size: Size,
+  rise: pure fn(Size) -> V uses nothing,
+  fall: pure fn(Size) -> V uses nothing,
+) {
+  require every gap in 0..size - 1 { rise(gap) >= 0 and fall(gap) >= 0 }
+  claim every gap in 0..size - 1 {
+    every value: V {
+      not rules.is_bad_reach(value, value.plus(rise(gap)))
+        and not rules.is_bad_reach(value, value.plus(fall(gap)))
+    }
+  }
+}

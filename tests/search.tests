@@ -115,6 +115,47 @@ test "a floor is reported exactly when no valid profile meets it" (course: Cours
   }
 }
 
+// The most that an item could have, if the list ended there and the value could fall freely.
+fn best_on_arrival(course: [Stage], at: Int) -> Int {
+  best_values(course[..at + 1].map(stage => Stage { ..stage, fall: [3; 4] }))[at]
+}
+
+test "a limit that's bad at every value but the one that reaches its gap does no harm" (
+  course: Course,
+) {
+  best = best_values(course)
+  arrivals = List.filled_by(course.size, at => best_on_arrival(course, at))
+  profile = lookahead.highest_by(
+    without_floors(course),
+    (gap, before) => if before == arrivals[gap] { reach(course[gap].rise, before) } else { -1 },
+    (gap, after) => if after == best[gap + 1] { reach(course[gap].fall, after) } else { -1 },
+  )
+
+  expect profile.values == best
+}
+
+test "a limit that's bad at just that value is refused" (course: Course) {
+  best = best_values(course)
+  for bad in 0..course.size - 1 {
+    arrival = best_on_arrival(course, bad)
+    expect lookahead.highest_by(
+      without_floors(course),
+      (gap, v) => if gap == bad and v == arrival { v - 1 } else { reach(course[gap].rise, v) },
+      (gap, v) => reach(course[gap].fall, v),
+    ) fails :bad_rise(gap) and gap == bad
+
+    expect lookahead.highest_by(
+      without_floors(course),
+      (gap, v) => reach(course[gap].rise, v),
+      (gap, v) => if gap == bad and v == best[gap + 1] {
+        v - 1
+      } else {
+        reach(course[gap].fall, v)
+      },
+    ) fails :bad_fall(gap) and gap == bad
+  }
+}
+
 // What the README says of a gap: which way it goes, and the cause of a rise or a fall across it.
 fn step_across(profile: lookahead.Profile<Int>, gap: Int) -> (lookahead.Direction, Size?) {
   match (profile.values[gap + 1] - profile.values[gap]).sign() {
