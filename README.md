@@ -38,8 +38,10 @@ Both take time in proportion to the list's length. Ten million items take about 
 | Field | What it holds |
 |-|-|
 | `values` | The highest value that each item can have. |
-| `causes` | For each item, the item whose ceiling holds it down. In a tie that's the item itself, or else the nearest before it, or else the nearest after it. |
+| `causes` | For each item, the item whose ceiling holds it down. That's the item itself if it's at its ceiling, or else the nearest item that's at its own, on the side that holds it down. If both sides do, it's the one before. |
 | `phases` | The stretches in which the value is `:rising`, `:holding` or `:falling`, each from the item `first` to the item `last`, with a `cause`. Neighbors share an item. A list of one item has none. |
+
+So a cause is always at its own ceiling, though a nearer ceiling may hold the value just as low. That happens when two different values reach equally far, through rounding or a limit that's flat. With ceilings of 1.2, 0.8 and 0.7, and falls of 0.2 and 0.1, item 1 is held to 0.7 + 0.1, which is just under 0.8. Adding 0.2 to either gives exactly 1.0, and item 0's cause is item 2.
 
 A rising phase's cause is the ceiling that it's climbing away from, and a falling phase's is the one that it's falling for. Where that changes, a new phase starts. A holding phase lasts as long as the value stays the same. Its cause is its first item that's at its own ceiling, or if there's none, the cause of its first item.
 
@@ -58,6 +60,7 @@ These are proved for lists of Int, F64 and F32, of any length, with any limits (
 - No value is above its ceiling or under its floor, and no step breaks a limit on rising or falling.
 - No valid profile is higher at any item.
 - The ceiling that's named as a value's cause would hold it that low even without the other ceilings.
+- In a tie, the cause is the item described above.
 - A report of unmet floors lists all the floors that can't be met and no others, each with a ceiling that's enough to rule it out.
 - Any other refusal points to a real fault in the input. A function is only blamed for what it returns at the one value described above.
 - The phases cover every gap once, in order, and each is as long as it can be. Every step goes the way that its phase says, and a phase's cause holds down the lower end of each of its steps, or in a hold, is the item described above.
@@ -66,4 +69,4 @@ These are proved for lists of Int, F64 and F32, of any length, with any limits (
 For `highest_by`, the second and third, and that a reported floor can't be met, rest on your promise above.
 
 ## What's only tested
-The tests compare the package with a search through every profile of short lists, and with a formula on longer ones. Only they cover other types of value, which cause wins a tie, the order of conflicts, that bad input is always refused, and the messages.
+The tests compare the package with a search through every profile of short lists, and with a formula on longer ones. Only they cover other types of value, the order of conflicts, that bad input is always refused, and the messages.

@@ -24,8 +24,9 @@ pub data Item<V> { ceiling: V, floor: V? = none }
 pub type Profile<V> {
   pub readonly values: List<V>,
 
-  // For each item, the item whose ceiling holds its value down. In a tie that's the item itself, or
-  // else the nearest before it, or else the nearest after it.
+  // For each item, the item whose ceiling holds its value down. That's the item itself if it's at
+  // its ceiling, or else the nearest that is, on the side that holds it down. If both sides do,
+  // it's the one before.
   pub readonly causes: List<Size>,
 
   // These cover every gap once, in order.
@@ -100,6 +101,10 @@ pub fn highest<V: Level>(
   }
 
   claim if succeeds {
+    rules.breaks_ties(items, result.values, result.causes, (gap, value) => value.plus(rise(gap)))
+  }
+
+  claim if succeeds {
     rules.are_phases_of(result.phases, result.values, result.causes)
   }
 
@@ -163,6 +168,10 @@ pub fn highest_by<V: Ordered + Plain>(
           and if is_under_ceilings(items, rival) { is_no_higher(rival, result.values) }
       }
     }
+  }
+
+  claim if succeeds {
+    rules.breaks_ties(items, result.values, result.causes, rise_to)
   }
 
   claim if succeeds {

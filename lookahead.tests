@@ -24,6 +24,22 @@ test "a tie goes to the item itself, then the nearest before it, then the neares
   expect even([9, 1, 0], 1, 1).causes == [1, 1, 2]
 }
 
+test "a tie passes over an item that's under its ceiling, though that would reach no farther" {
+  // Item 1 is held to just under 0.8, and adding 0.2 to either of those gives exactly 1.
+  expect 0.7 + 0.1 < 0.8 and 0.7 + 0.1 + 0.2 == 1.0 and 0.8 + 0.2 == 1.0
+
+  falling = highest(under([1.2, 0.8, 0.7]), _ => 0.0, gap => [0.2, 0.1][gap])
+  expect falling.values[0] == 1.0 and falling.causes == [2, 2, 2]
+
+  rising = highest(under([0.7, 0.8, 1.2]), gap => [0.1, 0.2][gap], _ => 0.0)
+  expect rising.values[2] == 1.0 and rising.causes == [0, 0, 0]
+
+  // Without rounding, that takes a limit that's flat. Here 5 is the most that falls to 1 or to 2.
+  flat =
+    highest_by(under([9, 2, 0]), (_, v) => v, (gap, v) => if gap == 0 { max(v, 5) } else { v + 1 })
+  expect flat.values == [5, 1, 0] and flat.causes == [2, 2, 2]
+}
+
 test "a list with no gaps needs no limits" {
   expect even([], -1, -1).values == []
   expect even([7], -1, -1).values == [7]

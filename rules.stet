@@ -159,6 +159,38 @@ pub spec fn is_settled_from<V: Ordered + Plain>(
     }
 }
 
+// A cause is at its own ceiling, and nothing else is on the way from the item to it. So it needn't
+// be the nearest ceiling that would hold the value just as low, if two values reach equally far.
+pub spec fn names_nearest<V: Ordered + Plain>(
+  items: [Item<V>],
+  values: [V],
+  causes: [Size],
+  at: Int,
+) -> Bool {
+  cause = causes[at]
+  cause < items.size
+    and values[cause] == items[cause].ceiling
+    and every other in min(at, cause)..=max(at, cause) {
+      other == cause or values[other] < items[other].ceiling
+    }
+}
+
+// A cause only comes after its item if the ceilings up to that item would let it be higher.
+pub spec fn breaks_ties<V: Ordered + Plain>(
+  items: [Item<V>],
+  values: [V],
+  causes: [Size],
+  rise_to: pure fn(Size, V) -> V uses nothing,
+) -> Bool {
+  values.size == items.size
+    and causes.size == items.size
+    and (every at in 0..items.size { names_nearest(items, values, causes, at) })
+    and any risen: List<V> {
+      is_risen_to(items.size - 1, risen, items, rise_to)
+        and every at, cause in causes { (cause > at) == (values[at] < risen[at]) }
+    }
+}
+
 // The value is a number, and its limit gave NaN or a lower one.
 pub spec fn is_bad_reach<V: Ordered + Plain>(value: V, reach: V) -> Bool {
   value == value and not (reach >= value)

@@ -17,12 +17,17 @@ fn sweep<V: Ordered + Plain>(
     is_traced(items, result.values, result.causes, rise_to, fall_from)
   }
 
+  claim if succeeds {
+    rules.breaks_ties(items, result.values, result.causes, rise_to)
+  }
+
   claim if fails problem { rules.is_bad_input(problem, items, rise_to, fall_from) }
 
   var draft = sweep_forward(items, rise_to)
   spec forward = draft
   draft.sweep_backward(fall_from)
   proof two_sweeps_suffice(items, forward, draft, rise_to, fall_from)
+  proof every_cause_is_nearest(items, draft.values, draft.causes, rise_to, fall_from)
   draft
 }
 

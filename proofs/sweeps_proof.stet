@@ -53,6 +53,7 @@ proof fn two_sweeps_suffice<V: Ordered + Plain>(
   claim is_under_ceilings(items, draft.values)
   claim obeys_limits(draft.values, rise_to, fall_from)
   claim is_traced(items, draft.values, draft.causes, rise_to, fall_from)
+  claim every at, cause in draft.causes { (cause > at) == (draft.values[at] < forward.values[at]) }
 
   // A value that the backward sweep lowered is still no lower than the next.
   prove every gap in 0..items.size - 1 {
@@ -122,6 +123,42 @@ proof fn cause_bounds_rival<V: Ordered + Plain>(
 
   if causes[at] > at {
     cause_bounds_rival(items, values, causes, rise_to, fall_from, rival, at + 1)
+  }
+}
+
+proof fn every_cause_is_nearest<V: Ordered + Plain>(
+  items: [Item<V>],
+  values: [V],
+  causes: [Size],
+  rise_to: pure fn(Size, V) -> V uses nothing,
+  fall_from: pure fn(Size, V) -> V uses nothing,
+) {
+  require is_traced(items, values, causes, rise_to, fall_from)
+  claim every at in 0..items.size { rules.names_nearest(items, values, causes, at) } by {
+    cause_is_nearest(items, values, causes, rise_to, fall_from, at)
+  }
+}
+
+// An item that's under its ceiling has the same cause as its neighbor on that side.
+proof fn cause_is_nearest<V: Ordered + Plain>(
+  items: [Item<V>],
+  values: [V],
+  causes: [Size],
+  rise_to: pure fn(Size, V) -> V uses nothing,
+  fall_from: pure fn(Size, V) -> V uses nothing,
+  at: Int,
+) {
+  require is_traced(items, values, causes, rise_to, fall_from)
+  require 0 <= at < items.size
+  decreases (causes[at] - at).abs()
+  claim rules.names_nearest(items, values, causes, at)
+
+  if causes[at] < at {
+    cause_is_nearest(items, values, causes, rise_to, fall_from, at - 1)
+  }
+
+  if causes[at] > at {
+    cause_is_nearest(items, values, causes, rise_to, fall_from, at + 1)
   }
 }
 

@@ -20,10 +20,19 @@ fn bound_from<V: Number>(course: [Stage<V>], source: Int, at: Int) -> V {
 
 fn expect_formula<V: Number>(course: [Stage<V>], profile: Profile<V>) {
   expect profile.values.size == course.size
+  touching =
+    List.filled_by(course.size, at => at).filter(at => profile.values[at] == course[at].ceiling)
+
   for at, value in profile.values {
     bounds = List.filled_by(course.size, source => bound_from(course, source, at))
     expect bounds.all(bound => value <= bound)
     expect bounds[profile.causes[at]] == value
+    expect profile.causes[at]
+      == if bounds[..at + 1].has(value) {
+        touching.last_where(source => source <= at)
+      } else {
+        touching.first_where(source => source > at)
+      }
   }
 }
 

@@ -120,6 +120,21 @@ fn best_on_arrival(course: [Stage], at: Int) -> Int {
   best_values(course[..at + 1].map(stage => Stage { ..stage, fall: [3; 4] }))[at]
 }
 
+test "a cause is the nearest item that's at its ceiling, and one before wins a tie" (
+  course: Course,
+) {
+  best = best_values(course)
+  touching = List.filled_by(course.size, at => at).filter(at => best[at] == course[at].ceiling)
+  for at, cause in solve(course, without_floors(course)).causes {
+    expect cause
+      == if best_on_arrival(course, at) == best[at] {
+        touching.last_where(source => source <= at)
+      } else {
+        touching.first_where(source => source > at)
+      }
+  }
+}
+
 test "a limit that's bad at every value but the one that reaches its gap does no harm" (
   course: Course,
 ) {
