@@ -86,10 +86,6 @@ pub fn highest<V: Level>(
     every at, item in items { meets_floor(item, result.values[at]) }
   }
 
-  claim if succeeds {
-    every gap in 0..items.size - 1 { rise(gap) >= 0 and fall(gap) >= 0 }
-  }
-
   claim if succeeds { obeys_amounts(result.values, rise, fall) }
   claim if succeeds {
     every rival: List<V> {
@@ -106,6 +102,12 @@ pub fn highest<V: Level>(
 
   claim if succeeds {
     rules.are_phases_of(result.phases, result.values, result.causes)
+  }
+
+  // Bad input is always refused, and comes before any unmet floor.
+  claim if succeeds or fails :unmet_floors(_) {
+    (every item in items { rules.is_number(item) })
+      and every gap in 0..items.size - 1 { rise(gap) >= 0 and fall(gap) >= 0 }
   }
 
   claim if fails problem {
@@ -178,6 +180,7 @@ pub fn highest_by<V: Ordered + Plain>(
     rules.are_phases_of(result.phases, result.values, result.causes)
   }
 
+  claim if succeeds or fails :unmet_floors(_) { rules.is_good_input(items, rise_to, fall_from) }
   claim if fails problem {
     match problem {
       :unmet_floors(conflicts) => rules.are_unmet(conflicts, items, rise_to, fall_from)

@@ -174,6 +174,27 @@ test "NaN is refused, wherever it comes from" {
   )
 }
 
+test "bad input is reported before an unmet floor, wherever it is" {
+  at = each(0, 1, 30, 98)
+  nan = F64.nan()
+  var items = List.filled(100, Item { ceiling: 1.0, floor: 2.0 })
+  expect highest(items, gap => if gap == at { -1.0 } else { 0.0 }, _ => 0.0) fails :bad_rise(gap)
+    and gap == at
+  expect highest(items, _ => 0.0, gap => if gap == at { -1.0 } else { 0.0 }) fails :bad_fall(gap)
+    and gap == at
+
+  items[at + 1] = each(Item { ceiling: nan }, Item { ceiling: 1.0, floor: nan })
+  expect highest(items, _ => 0.0, _ => 0.0) fails :not_a_number(item) and item == at + 1
+}
+
+test "neither call asks about a gap after the last item" {
+  amounts = [1, 2]  // Asking for a third would panic.
+  items = under([0, 9, 0])
+  expect highest(items, gap => amounts[gap], gap => amounts[gap]).values == [0, 1, 0]
+  expect highest_by(items, (gap, v) => v + amounts[gap], (gap, v) => v + amounts[gap]).values
+    == [0, 1, 0]
+}
+
 test "a problem says where it is" {
   expect "{Problem<Int>.not_a_number(2)}" == "item 2 has a bound that isn't a number"
   expect "{Problem<Int>.bad_rise(3)}"

@@ -191,6 +191,18 @@ pub spec fn breaks_ties<V: Ordered + Plain>(
     }
 }
 
+// No bound is NaN, and at each gap both limits let the value that they're given at least hold.
+pub spec fn is_good_input<V: Ordered + Plain>(
+  items: [Item<V>],
+  rise_to: pure fn(Size, V) -> V uses nothing,
+  fall_from: pure fn(Size, V) -> V uses nothing,
+) -> Bool {
+  (every item in items { is_number(item) }) and any risen: List<V> {
+    is_risen_to(items.size - 1, risen, items, rise_to)
+      and any settled: List<V> { is_settled_from(0, settled, risen, fall_from) }
+  }
+}
+
 // The value is a number, and its limit gave NaN or a lower one.
 pub spec fn is_bad_reach<V: Ordered + Plain>(value: V, reach: V) -> Bool {
   value == value and not (reach >= value)

@@ -21,12 +21,14 @@ fn sweep<V: Ordered + Plain>(
     rules.breaks_ties(items, result.values, result.causes, rise_to)
   }
 
+  claim if succeeds { rules.is_good_input(items, rise_to, fall_from) }
   claim if fails problem { rules.is_bad_input(problem, items, rise_to, fall_from) }
 
   var draft = sweep_forward(items, rise_to)
   spec forward = draft
   draft.sweep_backward(fall_from)
   proof two_sweeps_suffice(items, forward, draft, rise_to, fall_from)
+  prove rules.is_settled_from(0, draft.values, forward.values, fall_from)
   proof every_cause_is_nearest(items, draft.values, draft.causes, rise_to, fall_from)
   draft
 }
