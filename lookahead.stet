@@ -201,6 +201,7 @@ pub fn highest_by<V: Ordered + Plain>(
 
 fn Draft.conflicts<V: Ordered + Plain>(self, items: [Item<V>]) -> List<Conflict<V>> {
   require @values.size == items.size
+  claim rules.are_in_order(result)
   claim every conflict in result {
     conflict.item < items.size
       and items[conflict.item].floor is some(floor)

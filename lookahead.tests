@@ -94,6 +94,17 @@ test "a floor can conflict with its own item's ceiling" {
   ])
 }
 
+test "every unmet floor of a long list is reported once, in order" {
+  size = 100_000
+  items =
+    List.filled_by(size, at => Item { ceiling: if at == 0 { 0 } else { size }, floor: at + 1 })
+  expected = List.filled_by(size, at => {
+    Conflict { item: at, floor: at + 1, highest: at, cause: 0, ceiling: 0 }
+  })
+
+  expect by_ones(items) fails :unmet_floors(found) and found == expected
+}
+
 test "unmet floors are reported in one line" {
   conflict = Conflict { item: 0, floor: 4, highest: 3, cause: 2, ceiling: 1 }
   line = "item 0 has a floor of 4, but the ceiling of 1 at item 2 holds it to 3"

@@ -231,8 +231,13 @@ pub spec fn is_bad_input<V: Ordered + Plain>(
   }
 }
 
+// No floor is listed twice, or before an earlier item's.
+pub spec fn are_in_order<V: Ordered + Plain>(conflicts: [Conflict<V>]) -> Bool {
+  every i in 1..conflicts.size { conflicts[i - 1].item < conflicts[i].item }
+}
+
 // There's a floor that can't be met, the list has all such floors and no others, and each names a
-// ceiling that would be enough to rule it out.
+// ceiling that would be enough to rule it out. It's the one that a profile would have named.
 pub spec fn are_unmet<V: Ordered + Plain>(
   conflicts: [Conflict<V>],
   items: [Item<V>],
@@ -240,6 +245,7 @@ pub spec fn are_unmet<V: Ordered + Plain>(
   fall_from: pure fn(Size, V) -> V uses nothing,
 ) -> Bool {
   conflicts.size > 0
+    and are_in_order(conflicts)
     and (every conflict in conflicts { quotes_items(conflict, items) })
     and (every rival: List<V> {
       if rival.size == items.size and is_rival(rival, rise_to, fall_from) {
@@ -250,6 +256,10 @@ pub spec fn are_unmet<V: Ordered + Plain>(
       is_under_ceilings(items, values)
         and obeys_limits(values, rise_to, fall_from)
         and misses_only(items, values, conflicts)
+        and any causes: List<Size> {
+          breaks_ties(items, values, causes, rise_to)
+            and every conflict in conflicts { conflict.cause == causes[conflict.item] }
+        }
     }
 }
 
