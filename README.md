@@ -64,7 +64,7 @@ These are proved for lists of Int, F64 and F32, of any length, with any limits (
 - A report of unmet floors lists all the floors that can't be met and no others, once each and in order. Each names a ceiling that's enough to rule it out, and ties go as they do for a value's cause.
 - Bad input is always refused, and before any unmet floor. Each such refusal points to a real fault in the input. A function is only blamed for what it returns at the one value described above.
 - The phases cover every gap once, in order, and each is as long as it can be. Every step goes the way that its phase says, and a phase's cause holds down the lower end of each of its steps, or in a hold, is the item described above.
-- The package's own indexes and sums never panic.
+- Each call ends, and never panics, unless one of your functions fails to end or panics.
 
 For `highest_by`, the second and third, and that a reported floor can't be met, rest on your promise above.
 

@@ -1,6 +1,8 @@
 // This file is only here for its proofs. A generic function is proved for the types and closures
 // that it's given, so these give it tables that could hold anything. A call only asks about so many
 // values, and so there's a table that answers as any function would.
+//
+// The package's claims only cover calls that return, so each of these claims that they all do.
 import ./level { Level }
 import ./lookahead { Item, Profile }
 import ./rules { is_no_higher, is_under_ceilings, meets_floor, obeys_amounts }
@@ -10,6 +12,9 @@ pub fn ints_by(
   rise_to: Map<(Int, Int), Int>,
   fall_from: Map<(Int, Int), Int>,
 ) -> Profile<Int> {
+  claim never panics
+  claim terminates
+
   lookahead.highest_by(
     items,
     (gap, value) => rise_to.get((gap, value)) else value,
@@ -22,6 +27,9 @@ pub fn floats_by(
   rise_to: Map<(Int, u64), F64>,
   fall_from: Map<(Int, u64), F64>,
 ) -> Profile<F64> {
+  claim never panics
+  claim terminates
+
   lookahead.highest_by(
     items,
     (gap, value) => rise_to.get((gap, value.bits())) else value,
@@ -34,6 +42,9 @@ pub fn narrow_floats_by(
   rise_to: Map<(Int, u32), F32>,
   fall_from: Map<(Int, u32), F32>,
 ) -> Profile<F32> {
+  claim never panics
+  claim terminates
+
   lookahead.highest_by(
     items,
     (gap, value) => rise_to.get((gap, value.bits())) else value,
@@ -44,6 +55,8 @@ pub fn narrow_floats_by(
 // The package's claims measure a step with its own `plus`. So these three say the main rules again
 // without it, and that the call succeeds whenever some profile would do.
 pub fn ints(items: [Item<Int>], rise: Map<Int, Int>, fall: Map<Int, Int>) -> Profile<Int> {
+  claim never panics
+  claim terminates
   claim if succeeds { keeps_steps(result.values, rise, fall) }
   claim every rival: List<Int> {
     if is_under_ceilings(items, rival) and keeps_steps(rival, rise, fall) {
@@ -59,6 +72,8 @@ pub fn ints(items: [Item<Int>], rise: Map<Int, Int>, fall: Map<Int, Int>) -> Pro
 }
 
 pub fn floats(items: [Item<F64>], rise: Map<Int, F64>, fall: Map<Int, F64>) -> Profile<F64> {
+  claim never panics
+  claim terminates
   claim if succeeds { keeps_rounded_steps(result.values, rise, fall) }
   claim every rival: List<F64> {
     if is_under_ceilings(items, rival) and keeps_rounded_steps(rival, rise, fall) {
@@ -75,6 +90,8 @@ pub fn floats(items: [Item<F64>], rise: Map<Int, F64>, fall: Map<Int, F64>) -> P
 }
 
 pub fn narrow_floats(items: [Item<F32>], rise: Map<Int, F32>, fall: Map<Int, F32>) -> Profile<F32> {
+  claim never panics
+  claim terminates
   claim if succeeds { keeps_rounded_steps(result.values, rise, fall) }
   claim every rival: List<F32> {
     if is_under_ceilings(items, rival) and keeps_rounded_steps(rival, rise, fall) {
