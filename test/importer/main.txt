@@ -1,0 +1,54 @@
+// The program that importer.sh builds. It isn't a .stet file, since its import only works there.
+import you/lookahead { Item }
+
+const size = 10_000_000
+const last = size - 1
+
+fn under<V: Plain>(ceiling_at: fn(Int) -> V) -> List<Item<V>> {
+  List.filled_by(size, at => Item { ceiling: ceiling_at(at) })
+}
+
+fn ints() {
+  fall = lookahead.highest(under(at => if at == last { 0 } else { size }), _ => 1, _ => 1)
+  Console.print(
+    "one fall: {fall.phases.size} phases, from {fall.values[0]} for item {fall.causes[0]}"
+  )
+}
+
+fn floats() {
+  rise = lookahead.highest(under(at => if at == 0 { 0.0 } else { 1e9 }), _ => 1.0, _ => 1.0)
+  Console.print(
+    "one rise: {rise.phases.size} phases, up to {rise.values[last]} for item {rise.causes[last]}"
+  )
+
+  hold = lookahead.highest(under(at => if at == last { 0.0 } else { 1.0 }), _ => 0.0, _ => 0.0)
+  Console.print("one hold: {hold.phases.size} phases, for item {hold.phases[0].cause}")
+}
+
+fn narrow_floats() {
+  zigzag = lookahead.highest(under(at => F32(at % 2)), _ => 1.0, _ => 1.0)
+  Console.print("zigzag: {zigzag.phases.size} phases")
+}
+
+fn floors() {
+  items = List.filled(size, Item { ceiling: 0, floor: 1 })
+  _ = lookahead.highest(items, _ => 1, _ => 1) catch :unmet_floors(conflicts) {
+    Console.print("floors: {conflicts.size} unmet")
+    return
+  }
+}
+
+fn durations() {
+  items = [1s, 1m, 1m, 3s].map(ceiling => Item { ceiling })
+  profile = lookahead.highest_by(items, (_, wait) => wait * 4, (_, wait) => wait * 2)
+  Console.print("waits: {profile.values}")
+}
+
+// A function can't fail with problems of two types, so each of these stops at its own.
+fn main() {
+  ints() catch problem { panic("{problem}") }
+  floats() catch problem { panic("{problem}") }
+  narrow_floats() catch problem { panic("{problem}") }
+  floors() catch problem { panic("{problem}") }
+  durations() catch problem { panic("{problem}") }
+}
