@@ -87,6 +87,7 @@ fn Draft.sweep_backward<V: Ordered + Plain>(
   }
 
   for gap in reverse 0..@values.size - 1 {
+    // The values from here on are final, and those before are as the forward sweep left them.
     invariant @is_lowered_from(gap, old self, fall_from)
 
     reach = fall_from(gap, @values[gap + 1])
