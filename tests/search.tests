@@ -135,15 +135,19 @@ test "a cause is the nearest item that's at its ceiling, and one before wins a t
   }
 }
 
-test "a limit that's bad at every value but the one that reaches its gap does no harm" (
-  course: Course,
-) {
+// A limit that can only be asked about one value.
+fn reach_from_only(allowed: Int, amounts: Amounts, value: Int) -> Int {
+  if value != allowed { panic("asked about {value}, and not {allowed}") }
+  reach(amounts, value)
+}
+
+test "a limit is only asked about the one value that reaches its gap" (course: Course) {
   best = best_values(course)
   arrivals = List.filled_by(course.size, at => best_on_arrival(course, at))
   profile = lookahead.highest_by(
     without_floors(course),
-    (gap, before) => if before == arrivals[gap] { reach(course[gap].rise, before) } else { -1 },
-    (gap, after) => if after == best[gap + 1] { reach(course[gap].fall, after) } else { -1 },
+    (gap, before) => reach_from_only(arrivals[gap], course[gap].rise, before),
+    (gap, after) => reach_from_only(best[gap + 1], course[gap].fall, after),
   )
 
   expect profile.values == best
