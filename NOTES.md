@@ -12,9 +12,10 @@
 3. No profile that obeys the limits is higher at any item.
 4. The item that's named as a value's cause really does hold it down.
 5. I never get a profile that's under a floor. I'm told of each floor that can't be met and the ceiling responsible, and never of one that can.
-6. The phases cover every gap once, in order, and each says truly which way the value goes and why.
+6. The phases cover every gap once, in order. Each is as long as it can be, and says truly which way the value goes and why.
+7. My input is refused if it's bad, and never for a fault that it doesn't have.
 
 ## Other rules
-- Bad input is reported before any unmet floor, and only one fault in it is named.
+- If the input has several faults, only one is named.
 - `highest` asks for each gap's amounts twice. Neither call asks about a gap after the last item.
 - Floats are compared exactly, so a floor that's missed by a rounding error is unmet, and a step of that size is a rise or a fall.

@@ -62,11 +62,19 @@ These are proved for lists of Int, F64 and F32, of any length, with any limits (
 - The ceiling that's named as a value's cause would hold it that low even without the other ceilings.
 - In a tie, the cause is the item described above.
 - A report of unmet floors lists all the floors that can't be met and no others, once each and in order. Each names a ceiling that's enough to rule it out, and ties go as they do for a value's cause.
-- Bad input is always refused, and before any unmet floor. Each such refusal points to a real fault in the input. A function is only blamed for what it returns at the one value described above.
+- A NaN bound or a bad amount is always refused, and before any unmet floor. So is a function that's bad at the one value described above. Nothing else is refused as bad input.
+- `highest` succeeds whenever its input is good and some profile meets every floor.
 - The phases cover every gap once, in order, and each is as long as it can be. Every step goes the way that its phase says, and a phase's cause holds down the lower end of each of its steps, or in a hold, is the item described above.
-- Each call ends, and never panics, unless one of your functions fails to end or panics.
+- Each call ends, and never panics, as long as that's true of your functions and there's enough memory.
 
-For `highest_by`, the second and third, and that a reported floor can't be met, rest on your promise above.
+The proofs stop at these points.
+- For `highest_by`, the second and third, and that a reported floor can't be met, rest on your promise above. Nothing checks that promise, even at run time.
+- A float's step is measured by the rounded `value + amount`, so it can pass the amount by a rounding error. An Int's is exact.
+- "Any limits" means tables that could hold any answers, which stand in for your functions. Whether your formula is right is up to you.
 
 ## What's only tested
-The tests compare the package with a search through every profile of short lists, and with a formula on longer ones. Only they cover other types of value, and the messages.
+The tests compare the package with a search through every profile of short lists, and with a formula on longer lists of Int, F64 and F32. Only they cover these.
+- Other types of value, of which they try Duration.
+- The messages.
+- That your functions are asked about no other gap or value.
+- That the time stays in proportion to the list's length. test/importer.sh adds the package to a fresh program, and fails if lists of ten million items take minutes.
