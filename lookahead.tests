@@ -137,6 +137,15 @@ test "the largest Int means no limit, and nothing overflows" {
   expect even([least, most, most, most], most, 0).values == [least, -1, most - 1, most]
 }
 
+test "the largest Int is no limit from below zero either" {
+  (least, most) = (Int.min_value(), Int.max_value())
+  expect even([0, least, 0], most, most).values == [0, least, 0]
+  expect even([most, -12, most], most, most).causes == [0, 1, 2]
+
+  items = [Item { ceiling: least }, Item { ceiling: 0, floor: 0 }]
+  expect highest(items, _ => most, _ => 0).values == [least, 0]
+}
+
 test "infinity means no limit, or no ceiling" {
   infinity = F64.infinity()
   levels = under([-infinity, 3.0, infinity, 0.0])
