@@ -109,9 +109,13 @@ pub fn narrow_floats(items: [Item<F32>], rise: Map<Int, F32>, fall: Map<Int, F32
 
 spec fn keeps_steps(values: [Int], rise: Map<Int, Int>, fall: Map<Int, Int>) -> Bool {
   every gap in 0..values.size - 1 {
-    -(fall.get(gap) else 0) <= values[gap + 1] - values[gap] <= (rise.get(gap) else 0)
+    allows(rise.get(gap) else 0, values[gap + 1] - values[gap])
+      and allows(fall.get(gap) else 0, values[gap] - values[gap + 1])
   }
 }
+
+// The largest Int is no limit, so it allows even a step that's too large to be an Int.
+spec fn allows(amount: Int, step: Int) -> Bool { amount == Int.max_value() or step <= amount }
 
 // Minus infinity plus infinity is NaN, and nothing is above that, so no limit allows any step.
 spec fn keeps_rounded_steps<V: Number>(values: [V], rise: Map<Int, V>, fall: Map<Int, V>) -> Bool {

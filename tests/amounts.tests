@@ -3,12 +3,18 @@
 import lookahead { Item }
 import random
 
-data Stage { ceiling: Int, rise: Size, fall: Size }
+type Limit = Int where it >= 0
+data Stage { ceiling: Int, rise: Limit, fall: Limit }
+
+// The largest Int is no limit, so it counts for more than any two Ints differ by.
+fn room(limit: Limit) -> i128 {
+  if limit == Int.max_value() { 4 * i128(limit) } else { limit }
+}
 
 fn bound_from(course: [Stage], source: Int, at: Int) -> i128 {
   var bound = i128(course[source].ceiling)
-  for gap in source..at { bound += i128(course[gap].rise) }
-  for gap in at..source { bound += i128(course[gap].fall) }
+  for gap in source..at { bound += room(course[gap].rise) }
+  for gap in at..source { bound += room(course[gap].fall) }
   bound
 }
 
@@ -39,6 +45,13 @@ test "they match on long lists, where a few low ceilings reach far" (seed: u32) 
   }
 
   expect_formula(course)
+}
+
+test "they match at the ends of Int's range" {
+  (least, most) = (Int.min_value(), Int.max_value())
+  limit = each(0, 1, most - 1, most)
+  ceilings = [each(least, -1, 0, most), each(least, -1, 0, most), each(least, -1, 0, most)]
+  expect_formula(ceilings.map(ceiling => Stage { ceiling, rise: limit, fall: limit }))
 }
 
 type Amount = F64 where it >= 0.0
