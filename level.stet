@@ -1,17 +1,19 @@
 // The numbers that a fixed amount can be added to, whatever its size. That lets a caller pass the
-// largest number of a type, or infinity, to mean that there's no limit.
+// largest Int, or infinity, to mean that there's no limit.
 
 pub trait Level: Number + Plain {
   // Adds an amount that's zero or more.
   plus(self, amount: Self) -> Self uses nothing
 }
 
-// No ceiling is above the largest Int, so a sum that stops there rules out nothing.
+// No ceiling is above the largest Int, so a sum that stops there rules out nothing. No limit has to
+// reach that far even from a negative value.
 Int is Level {
   fn plus(self, amount: Int) -> Int {
-    claim if amount >= 0 { result == min(self + amount, Int.max_value()) }
+    claim if 0 <= amount < Int.max_value() { result == min(self + amount, Int.max_value()) }
+    claim if amount == Int.max_value() { result == Int.max_value() }
 
-    @saturating_add(amount)
+    if amount == Int.max_value() { amount } else { @saturating_add(amount) }
   }
 }
 

@@ -134,7 +134,8 @@ test "a negative amount is refused even where adding it changes nothing" {
 test "the largest Int means no limit, and nothing overflows" {
   (least, most) = (Int.min_value(), Int.max_value())
   expect even([1, most, 5, most], most, most).values == [1, most, 5, most]
-  expect even([least, most, most, most], most, 0).values == [least, -1, most - 1, most]
+  expect even([least, most, most, most], most, 0).values == [least, most, most, most]
+  expect even([least, most, most, most], most - 1, 0).values == [least, -2, most - 3, most]
 }
 
 test "the largest Int is no limit from below zero either" {
