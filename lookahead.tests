@@ -195,6 +195,15 @@ test "NaN is refused, wherever it comes from" {
   )
 }
 
+test "a limit that hides NaN in a later part of its answer is refused" {
+  // A gear, and a speed in that gear. The higher gear settles the comparison before the NaN is
+  // seen.
+  nan = F64.nan()
+  (low, high) = (Item { ceiling: (1, 9.0) }, Item { ceiling: (3, 9.0), floor: (2, 5.0) })
+  expect highest_by([low, high], (_, v) => (v.0 + 1, nan), (_, _) => (9, 0.0)) fails :bad_rise(0)
+  expect highest_by([high, low], (_, _) => (9, 0.0), (_, v) => (v.0 + 1, nan)) fails :bad_fall(0)
+}
+
 test "bad input is reported before an unmet floor, wherever it is" {
   at = each(0, 1, 30, 98)
   nan = F64.nan()
