@@ -52,6 +52,22 @@ pub fn narrow_floats_by(
   )
 }
 
+// Unlike a float, a pair can hold NaN and still be above or below another.
+pub fn pairs_by(
+  items: [Item<(Int, F64)>],
+  rise_to: Map<(Int, Int, u64), (Int, F64)>,
+  fall_from: Map<(Int, Int, u64), (Int, F64)>,
+) -> Profile<(Int, F64)> {
+  claim never panics
+  claim terminates
+
+  lookahead.highest_by(
+    items,
+    (gap, value) => rise_to.get((gap, value.0, value.1.bits())) else value,
+    (gap, value) => fall_from.get((gap, value.0, value.1.bits())) else value,
+  )
+}
+
 // The package's claims measure a step with its own `plus`. So these three say the main rules again
 // without it, and that the call succeeds whenever some profile would do.
 pub fn ints(items: [Item<Int>], rise: Map<Int, Int>, fall: Map<Int, Int>) -> Profile<Int> {

@@ -123,9 +123,9 @@ pub spec fn is_number<V: Ordered + Plain>(item: Item<V>) -> Bool {
   item.ceiling == item.ceiling and if item.floor is some(floor) { floor == floor } else { true }
 }
 
-// The limit lets `from` at least hold, and `to` is the lower of that reach and `top`.
+// The limit gave a number that lets `from` at least hold, and `to` is the lower of that and `top`.
 pub spec fn is_full_step<V: Ordered + Plain>(from: V, to: V, reach: V, top: V) -> Bool {
-  from <= reach and identical(to, if reach < top { reach } else { top })
+  reach == reach and from <= reach and identical(to, if reach < top { reach } else { top })
 }
 
 // Up to the item `end`, each value is as high as its own ceiling and those before it allow. Only
@@ -205,7 +205,7 @@ pub spec fn is_good_input<V: Ordered + Plain>(
 
 // The value is a number, and its limit gave NaN or a lower one.
 pub spec fn is_bad_reach<V: Ordered + Plain>(value: V, reach: V) -> Bool {
-  value == value and not (reach >= value)
+  value == value and not (reach == reach and reach >= value)
 }
 
 // The problem is a real fault in what the caller passed. A limit is only to blame for what it
