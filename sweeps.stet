@@ -38,6 +38,9 @@ fn has_nan<V: Equal>(item: Item<V>) -> Bool {
   item.ceiling != item.ceiling or (item.floor is some(floor) and floor != floor)
 }
 
+// A limit has to let the value stay as it is. `>=` alone would miss NaN in a tuple's later parts.
+fn can_hold<V: Ordered>(value: V, reach: V) -> Bool { reach == reach and reach >= value }
+
 // Takes each value as high as its own ceiling and those before it allow.
 fn sweep_forward<V: Ordered + Plain>(
   items: [Item<V>],
@@ -61,7 +64,7 @@ fn sweep_forward<V: Ordered + Plain>(
 
     prove rules.is_risen_to(gap, values, items, rise_to)
     reach = rise_to(gap, values[gap])
-    if not (reach >= values[gap]) { fail :bad_rise(gap) }  // Unlike `<`, this catches NaN.
+    if not can_hold(values[gap], reach) { fail :bad_rise(gap) }
     if reach < values[gap + 1] {
       values[gap + 1] = reach
       causes[gap + 1] = causes[gap]
@@ -83,7 +86,7 @@ fn Draft.sweep_backward<V: Ordered + Plain>(
     problem is :bad_fall(gap)
       and gap < @values.size - 1
       and rules.is_settled_from(gap + 1, @values, old @values, fall_from)
-      and not (fall_from(gap, @values[gap + 1]) >= @values[gap + 1])
+      and not can_hold(@values[gap + 1], fall_from(gap, @values[gap + 1]))
   }
 
   for gap in reverse 0..@values.size - 1 {
@@ -91,7 +94,7 @@ fn Draft.sweep_backward<V: Ordered + Plain>(
     invariant @is_lowered_from(gap, old self, fall_from)
 
     reach = fall_from(gap, @values[gap + 1])
-    if not (reach >= @values[gap + 1]) { fail :bad_fall(gap) }
+    if not can_hold(@values[gap + 1], reach) { fail :bad_fall(gap) }
     if reach < @values[gap] {
       @values[gap] = reach
       @causes[gap] = @causes[gap + 1]

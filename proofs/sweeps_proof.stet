@@ -14,7 +14,8 @@ spec fn Draft.is_swept_to<V: Ordered + Plain>(
       reach = rise_to(at - 1, @values[at - 1])
       is_lowered =
         identical(@values[at], reach) and @causes[at] == @causes[at - 1] and @causes[at] < at
-      reach >= @values[at - 1] and if reach < item.ceiling { is_lowered } else { is_at_ceiling }
+      can_hold(@values[at - 1], reach)
+        and if reach < item.ceiling { is_lowered } else { is_at_ceiling }
     } else {
       is_at_ceiling
     }
@@ -33,7 +34,8 @@ spec fn Draft.is_lowered_from<V: Ordered + Plain>(
     if start <= at < @values.size - 1 {
       reach = fall_from(at, @values[at + 1])
       is_lowered = identical(@values[at], reach) and @causes[at] == @causes[at + 1]
-      reach >= @values[at + 1] and if reach < before.values[at] { is_lowered } else { is_unchanged }
+      can_hold(@values[at + 1], reach)
+        and if reach < before.values[at] { is_lowered } else { is_unchanged }
     } else {
       is_unchanged
     }
