@@ -30,7 +30,7 @@ Each takes a list of `Item { ceiling, floor }`, where the floor is optional. Ite
 - `rise_to(gap, before)` is the most that the value may be after the gap, given the value before it.
 - `fall_from(gap, after)` is the most that it may be before the gap, given the value after it.
 
-For a speed, each is `(speed * speed + 2.0 * rate * distance).sqrt()`, at the rate of speeding up or of braking. **You promise that neither returns less for a higher value,** among the values that you care about. That isn't checked. If you break it, the profile still obeys every limit, but there may be a higher one, or one that meets a floor that was refused.
+For a speed, each is `(speed * speed + 2.0 * rate * distance).sqrt()`, at the rate of speeding up or of braking. **You promise that neither returns less for a higher value,** from the lowest value that you care about up to the item's ceiling. That isn't checked. If you break it, the profile still obeys every limit, but there may be a higher one, or one that meets a floor that was refused.
 
 Both take time in proportion to the list's length. Ten million items take about 0.1 s (bench/main.stet).
 

@@ -165,7 +165,7 @@ pub fn highest_by<V: Ordered + Plain>(
 
   claim if succeeds {
     every rival: List<V> {
-      if rival.size == items.size and is_rival(rival, rise_to, fall_from) {
+      if is_rival(rival, result.values, rise_to, fall_from) {
         is_held_down(items, result.values, result.causes, rival)
           and if is_under_ceilings(items, rival) { is_no_higher(rival, result.values) }
       }

@@ -60,20 +60,23 @@ pub spec fn is_traced<V: Ordered + Plain>(
   }
 }
 
-// Other values that obey the limits, and at which the caller has kept their promise that a higher
-// value never reaches less far. So a formula for speeds needn't make sense for negative ones.
+// Other values that obey the limits, and at which the caller has kept their promise: where one is
+// no higher than the profile's, it reaches no farther. Nothing is asked of a limit at any other
+// value, so a formula for speeds needn't make sense for negative ones, or above a motor's top
+// speed.
 pub spec fn is_rival<V: Ordered + Plain>(
   rival: [V],
+  values: [V],
   rise_to: pure fn(Size, V) -> V uses nothing,
   fall_from: pure fn(Size, V) -> V uses nothing,
 ) -> Bool {
-  obeys_limits(rival, rise_to, fall_from) and every gap in 0..rival.size - 1 {
-    every higher: V {
-      not (rival[gap] <= higher and rise_to(gap, higher) < rise_to(gap, rival[gap]))
-        and not (rival[gap + 1] <= higher
-          and fall_from(gap, higher) < fall_from(gap, rival[gap + 1]))
+  rival.size == values.size
+    and obeys_limits(rival, rise_to, fall_from)
+    and every gap in 0..rival.size - 1 {
+      not (rival[gap] <= values[gap] and rise_to(gap, values[gap]) < rise_to(gap, rival[gap]))
+        and not (rival[gap + 1] <= values[gap + 1]
+          and fall_from(gap, values[gap + 1]) < fall_from(gap, rival[gap + 1]))
     }
-  }
 }
 
 // Whatever the other ceilings were, a rival that's under an item's cause couldn't be higher there.
@@ -247,15 +250,15 @@ pub spec fn are_unmet<V: Ordered + Plain>(
   conflicts.size > 0
     and are_in_order(conflicts)
     and (every conflict in conflicts { quotes_items(conflict, items) })
-    and (every rival: List<V> {
-      if rival.size == items.size and is_rival(rival, rise_to, fall_from) {
-        every conflict in conflicts { binds(conflict, rival) }
-      }
-    })
     and any values: List<V> {
       is_under_ceilings(items, values)
         and obeys_limits(values, rise_to, fall_from)
         and misses_only(items, values, conflicts)
+        and (every rival: List<V> {
+          if is_rival(rival, values, rise_to, fall_from) {
+            every conflict in conflicts { binds(conflict, rival) }
+          }
+        })
         and any causes: List<Size> {
           breaks_ties(items, values, causes, rise_to)
             and every conflict in conflicts { conflict.cause == causes[conflict.item] }

@@ -91,9 +91,7 @@ proof fn causes_bound_rivals<V: Ordered + Plain>(
 ) {
   require is_traced(items, values, causes, rise_to, fall_from)
   claim every rival: List<V> {
-    if rival.size == items.size and is_rival(rival, rise_to, fall_from) {
-      is_held_down(items, values, causes, rival)
-    }
+    if is_rival(rival, values, rise_to, fall_from) { is_held_down(items, values, causes, rival) }
   } by {
     prove every at in 0..items.size {
       if rival[causes[at]] <= items[causes[at]].ceiling { rival[at] <= values[at] }
@@ -114,7 +112,7 @@ proof fn cause_bounds_rival<V: Ordered + Plain>(
   at: Int,
 ) {
   require is_traced(items, values, causes, rise_to, fall_from)
-  require rival.size == items.size, is_rival(rival, rise_to, fall_from)
+  require is_rival(rival, values, rise_to, fall_from)
   require 0 <= at < items.size
   decreases (causes[at] - at).abs()
   claim if rival[causes[at]] <= items[causes[at]].ceiling { rival[at] <= values[at] }
@@ -172,8 +170,15 @@ proof fn amounts_keep_the_promise<V: Level>(
 ) {
   require every gap in 0..size - 1 { rise(gap) >= 0 and fall(gap) >= 0 }
   claim every rival: List<V> {
-    if rival.size == size and obeys_amounts(rival, rise, fall) {
-      is_rival(rival, (gap, value) => value.plus(rise(gap)), (gap, value) => value.plus(fall(gap)))
+    every values: List<V> {
+      if rival.size == size and values.size == size and obeys_amounts(rival, rise, fall) {
+        is_rival(
+          rival,
+          values,
+          (gap, value) => value.plus(rise(gap)),
+          (gap, value) => value.plus(fall(gap)),
+        )
+      }
     }
   }
 }

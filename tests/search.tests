@@ -74,6 +74,17 @@ test "the profile is valid even if a higher value reaches less far" (course: Cou
   expect obeys(course, profile.values, uneven_reach)
 }
 
+test "the promise needn't be kept above the values that the profile ends up with" (course: Course) {
+  best = best_values(course)
+  profile = lookahead.highest_by(
+    without_floors(course),
+    (gap, before) => if before > best[gap] { before } else { reach(course[gap].rise, before) },
+    (gap, after) => if after > best[gap + 1] { after } else { reach(course[gap].fall, after) },
+  )
+
+  expect profile.values == best
+}
+
 // The most that an item could have, if only the ceiling of one item counted.
 fn best_under_one(course: [Stage], at: Int, ceiling_at: Int) -> Int {
   var lifted = copy course
