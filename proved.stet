@@ -73,6 +73,10 @@ pub fn pairs_by(
 pub fn ints(items: [Item<Int>], rise: Map<Int, Int>, fall: Map<Int, Int>) -> Profile<Int> {
   claim never panics
   claim terminates
+  claim if succeeds {
+    is_under_ceilings(items, result.values) and meets_floors(items, result.values)
+  }
+
   claim if succeeds { keeps_steps(result.values, rise, fall) }
   claim every rival: List<Int> {
     if is_under_ceilings(items, rival) and keeps_steps(rival, rise, fall) {
@@ -90,6 +94,10 @@ pub fn ints(items: [Item<Int>], rise: Map<Int, Int>, fall: Map<Int, Int>) -> Pro
 pub fn floats(items: [Item<F64>], rise: Map<Int, F64>, fall: Map<Int, F64>) -> Profile<F64> {
   claim never panics
   claim terminates
+  claim if succeeds {
+    is_under_ceilings(items, result.values) and meets_floors(items, result.values)
+  }
+
   claim if succeeds { keeps_rounded_steps(result.values, rise, fall) }
   claim every rival: List<F64> {
     if is_under_ceilings(items, rival) and keeps_rounded_steps(rival, rise, fall) {
@@ -108,6 +116,10 @@ pub fn floats(items: [Item<F64>], rise: Map<Int, F64>, fall: Map<Int, F64>) -> P
 pub fn narrow_floats(items: [Item<F32>], rise: Map<Int, F32>, fall: Map<Int, F32>) -> Profile<F32> {
   claim never panics
   claim terminates
+  claim if succeeds {
+    is_under_ceilings(items, result.values) and meets_floors(items, result.values)
+  }
+
   claim if succeeds { keeps_rounded_steps(result.values, rise, fall) }
   claim every rival: List<F32> {
     if is_under_ceilings(items, rival) and keeps_rounded_steps(rival, rise, fall) {
