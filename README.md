@@ -24,7 +24,7 @@ demo/main.stet plans a conveyor's speeds, and handles a floor that can't be met.
 ## The two calls
 Each takes a list of `Item { ceiling, floor }`, where the floor is optional. Items are numbered from 0, and gap n lies between item n and item n + 1. The limits say nothing about what happens inside a gap. To start or end at a given value, make it that item's ceiling and its floor.
 
-**`highest(items, rise, fall)`** is for Int, F64 and F32. The value may go up by `rise(gap)` across a gap, or down by `fall(gap)`. Use infinity or the largest Int for no limit, or for no ceiling. With floats, the most that a step can reach is `value + amount`, rounded as usual.
+**`highest(items, rise, fall)`** is for Int, F64 and F32. The value may go up by `rise(gap)` across a gap, or down by `fall(gap)`. Use infinity or the largest Int for no limit, or for no ceiling. With floats, the most that a step can reach is `value + amount`, rounded as usual. That adds up along a ramp, and matters if the amount is tiny beside the value. An F32 level at -96 climbs by 0.0000076 a step for an amount of 0.000004, and never moves for 0.000003. Use F64 for a slow ramp, or Int for exact steps.
 
 **`highest_by(items, rise_to, fall_from)`** is for limits that depend on the value, and takes any plain type that has an order, such as a Decimal or a Duration.
 - `rise_to(gap, before)` is the most that the value may be after the gap, given the value before it.
@@ -69,7 +69,7 @@ These are proved for lists of Int, F64 and F32, of any length, with any limits (
 
 The proofs stop at these points.
 - For `highest_by`, the second and third, and that a reported floor can't be met, rest on your promise above. Nothing checks that promise, even at run time.
-- A float's step is measured by the rounded `value + amount`, so it can pass the amount by a rounding error. An Int's is exact.
+- A float's step is measured by the rounded `value + amount`, so it can pass the amount by a rounding error, which at worst doubles it. A sum that overflows is infinity. An Int's is exact.
 - "Any limits" means tables that could hold any answers, which stand in for your functions. Whether your formula is right is up to you.
 
 ## What's only tested

@@ -61,6 +61,18 @@ test "an F32 level in decibels moves by its amounts while it's negative" {
   expect profile.values == [0.0, -2.0, -7.0, -12.0, -10.5, -9.0, -7.5]
 }
 
+// How far an F32 level climbs from -96 dB in a thousand steps.
+fn climb(amount: F32) -> F32 {
+  items = List.filled_by(1001, at => Item<F32> { ceiling: if at == 0 { -96.0 } else { 0.0 } })
+  lookahead.highest(items, _ => amount, _ => amount).values[1000] + 96.0
+}
+
+test "a tiny amount is rounded to a whole step between floats, or to none" {
+  spacing: F32 = 1.0 / 131_072.0  // About 0.0000076.
+  expect climb(0.000004) == 1000.0 * spacing
+  expect climb(0.000003) == 0.0
+}
+
 type Amount = F64 where it >= 0.0
 type Ceiling = F64 where not it.is_nan()
 
