@@ -32,7 +32,7 @@ Each takes a list of `Item { ceiling, floor }`, where the floor is optional. Ite
 
 For a speed, each is `(speed * speed + 2.0 * rate * distance).sqrt()`, at the rate of speeding up or of braking. **You promise that neither returns less for a higher value,** from the lowest value that you care about up to the item's ceiling. That isn't checked. If you break it, the profile still obeys every limit, but there may be a higher one, or one that meets a floor that was refused.
 
-Both take time in proportion to the list's length. Ten million items take about 0.1 s (bench/main.stet).
+Both take time in proportion to the list's length. Ten million items take about 0.15 s (bench/main.stet), or 0.5 s if every gap is a phase of its own.
 
 ## What you get
 | Field | What it holds |
@@ -50,13 +50,13 @@ Otherwise the call fails with a `Problem`, which prints as a sentence.
 | Problem | When |
 |-|-|
 | `:unmet_floors(conflicts)` | Some floors can't be met. Each has a `Conflict` with the `item`, its `floor`, the `highest` that it can be, and the `cause` whose `ceiling` is responsible. |
-| `:bad_rise(gap)`, `:bad_fall(gap)` | An amount is negative or NaN. For `highest_by`, a function returned NaN, or less than it was given. |
+| `:bad_rise(gap)`, `:bad_fall(gap)` | An amount is negative or NaN. For `highest_by`, a function returned NaN, even as part of a tuple or record, or less than it was given. |
 | `:not_a_number(item)` | A ceiling or a floor is NaN. |
 
-`highest_by` asks each function about one value at each gap, and what it would return for any other can't get the call refused. `fall_from` is given the later item's final value. `rise_to` is given the most that the earlier item can rise to under its own ceiling and those before it, which may be more than it ends up with.
+`highest_by` asks each function about one value at each gap, and what it would return for any other can't get the call refused. `fall_from` is given the later item's final value. `rise_to` is given the most that the earlier item can rise to under its own ceiling and those before it, which may be more than it ends up with. So if your formula drops below the value above some top speed, return `max(value, formula)`.
 
 ## What's proved
-These are proved for lists of Int, F64 and F32, of any length, with any limits (rules.stet and proved.stet).
+These are proved for lists of Int, F64 and F32, of any length, with any limits (rules.stet and proved.stet). For `highest_by` they're also proved for pairs of an Int and an F64.
 - No value is above its ceiling or under its floor, and no step breaks a limit on rising or falling.
 - No valid profile is higher at any item.
 - The ceiling that's named as a value's cause would hold it that low even without the other ceilings.
@@ -74,7 +74,7 @@ The proofs stop at these points.
 
 ## What's only tested
 The tests compare the package with a search through every profile of short lists, and with a formula on longer lists of Int, F64 and F32. Only they cover these.
-- Other types of value, of which they try Duration.
+- Other types of value, of which they try Duration and Decimal.
 - The messages.
 - That your functions are asked about no other gap or value.
 - That the time stays in proportion to the list's length. test/importer.sh adds the package to a fresh program, and fails if lists of ten million items take minutes.

@@ -67,6 +67,14 @@ test "anything that has an order can be a value" {
   expect profile.values == [1s, 4s, 6s, 3s]
 }
 
+type Usd = Decimal(2)
+
+test "a Decimal's steps are exact" {
+  ceilings: List<Usd> = [9.00, 9.00, 0.70, 9.00]
+  profile = highest_by(under(ceilings), (_, price) => price + 0.20, (_, price) => price + 0.10)
+  expect profile.values == [0.90, 0.80, 0.70, 0.90] and profile.causes == [2, 2, 2, 2]
+}
+
 fn by_ones(items: [Item<Int>]) -> Profile<Int> { highest(items, _ => 1, _ => 1) }
 
 test "a floor that's only just met changes nothing" {
@@ -124,6 +132,10 @@ test "a limit on rising is tried before later ceilings have lowered the value" {
   // This motor tops out at 5, and its limit would pull anything faster down to that.
   expect highest_by(under([0, 9, 9]), (_, v) => min(v + 3, 5), (_, v) => v + 1).values == [0, 3, 5]
   expect highest_by(under([9, 0]), (_, v) => min(v + 3, 5), (_, v) => v + 1) fails :bad_rise(0)
+
+  // Letting a faster value hold is enough.
+  expect highest_by(under([9, 0]), (_, v) => max(v, min(v + 3, 5)), (_, v) => v + 1).values
+    == [1, 0]
 }
 
 test "a negative amount is refused even where adding it changes nothing" {
