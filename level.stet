@@ -6,8 +6,8 @@ pub trait Level: Number + Plain {
   plus(self, amount: Self) -> Self uses nothing
 }
 
-// No ceiling is above the largest Int, so a sum that stops there rules out nothing. No limit has to
-// reach that far even from a negative value.
+// No ceiling is above the largest Int, so a sum that stops there rules out nothing. As an amount it
+// means no limit, so it gets there even from a negative value.
 Int is Level {
   fn plus(self, amount: Int) -> Int {
     claim if 0 <= amount < Int.max_value() { result == min(self + amount, Int.max_value()) }

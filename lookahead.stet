@@ -137,6 +137,7 @@ pub fn highest<V: Level>(
 
   proof amounts_keep_the_promise(items.size, rise, fall)
   proof amounts_let_values_hold(items.size, rise, fall)
+  proof conflicts_bind_rivals(items, rise, fall)
   highest_by(items, (gap, before) => before.plus(rise(gap)), (gap, after) => after.plus(fall(gap)))
 }
 

@@ -197,3 +197,28 @@ proof fn amounts_let_values_hold<V: Level>(
     }
   }
 }
+
+// With fixed amounts, the ceiling that a conflict names binds every profile that obeys them.
+proof fn conflicts_bind_rivals<V: Level>(
+  items: [Item<V>],
+  rise: pure fn(Size) -> V uses nothing,
+  fall: pure fn(Size) -> V uses nothing,
+) {
+  require every gap in 0..items.size - 1 { rise(gap) >= 0 and fall(gap) >= 0 }
+  claim every conflicts: List<Conflict<V>> {
+    if rules.are_unmet(
+      conflicts,
+      items,
+      (gap, value) => value.plus(rise(gap)),
+      (gap, value) => value.plus(fall(gap)),
+    ) {
+      every rival: List<V> {
+        if rival.size == items.size and obeys_amounts(rival, rise, fall) {
+          every conflict in conflicts { rules.binds(conflict, rival) }
+        }
+      }
+    }
+  }
+
+  amounts_keep_the_promise(items.size, rise, fall)
+}
