@@ -198,7 +198,8 @@ proof fn amounts_let_values_hold<V: Level>(
   }
 }
 
-// With fixed amounts, the ceiling that a conflict names binds every profile that obeys them.
+// With fixed amounts, the ceiling that a conflict names binds every profile that obeys them. The
+// prover can find this by itself, so pruning removes it, but an importer's proof then takes longer.
 proof fn conflicts_bind_rivals<V: Level>(
   items: [Item<V>],
   rise: pure fn(Size) -> V uses nothing,
