@@ -5,7 +5,7 @@
 
 pub module
 
-part sweeps, proofs/sweeps_proof
+part sweeps, plan, proofs/sweeps_proof
 
 must only panic explicitly
 

@@ -1,0 +1,106 @@
+// Plans a list that's still arriving. Adding an item takes one step of the forward sweep, and the
+// backward sweep runs over just the items that are being handed out.
+part of lookahead
+
+// How far the value may go up or down across a gap. For no limit, give infinity or the largest Int.
+pub data Amounts<V> { rise: V, fall: V }
+
+// These aren't more cases of Problem, since that would break a program that matches on one.
+pub type PlanProblem =
+  | lowest_not_a_number
+  // This item's ceiling or floor is NaN.
+  | not_a_number(Size)
+  // This item's ceiling is under the lowest that was declared.
+  | under_lowest(Size)
+  // The item after this gap didn't bring it.
+  | missing_gap(Size)
+  // This gap's limit is NaN, or wouldn't even let the value stay as it is.
+  | bad_rise(Size)
+  | bad_fall(Size)
+
+PlanProblem is Shown {
+  fn text(self) -> Text {
+    match self {
+      :lowest_not_a_number => "the lowest ceiling isn't a number"
+      :not_a_number(item) => "{Problem<Int>.not_a_number(item)}"
+      :under_lowest(item) => "item {item} has a ceiling under the lowest that was declared"
+      :missing_gap(gap) => "gap {gap} didn't come with the item after it"
+      :bad_rise(gap) => "{Problem<Int>.bad_rise(gap)}"
+      :bad_fall(gap) => "{Problem<Int>.bad_fall(gap)}"
+    }
+  }
+}
+
+// An item's value as far as it's known, and the item that holds it down.
+type Entry<V> {
+  value: V,
+  cause: Size,
+  cause_ceiling: V,  // A conflict quotes this, and the cause may be long gone by then.
+  floor: V?,
+}
+
+// G is what each gap brings, such as its Amounts or a distance.
+pub type Plan<V: Ordered + Plain, G: Owned> {
+  lowest: V,
+  rise_to: fn(G, V) -> V,
+  fall_from: fn(G, V) -> V,
+  find_fault: fn(Size, G) -> PlanProblem?,
+
+  // Each item is as high as its own ceiling and those before it allow.
+  window: List<Entry<V>> = [],
+  gaps: List<G> = [],
+} where gaps.size == max(window.size - 1, 0)
+
+// Starts a plan for Ints, F64s or F32s, whose gaps each bring two fixed amounts. No item may have a
+// ceiling under `lowest`.
+pub fn start_plan<V: Level>(lowest: V) -> Plan<V, Amounts<V>> fails PlanProblem {
+  Plan { ..start_plan_by(lowest, rise_by_amount, fall_by_amount), find_fault: find_bad_amount }
+}
+
+// Starts a plan whose limits depend on the value. The functions are like highest_by's, but are
+// given what the gap brought, and not its number. They may be asked, repeatedly, about any value
+// from `lowest` up to the item's ceiling.
+pub fn start_plan_by<V: Ordered + Plain, G: Owned>(
+  lowest: V,
+  take rise_to: fn(G, V) -> V,
+  take fall_from: fn(G, V) -> V,
+) -> Plan<V, G> fails PlanProblem {
+  if lowest != lowest { fail :lowest_not_a_number }
+  Plan { lowest, rise_to, fall_from, find_fault: find_no_fault }
+}
+
+fn rise_by_amount<V: Level>(amounts: Amounts<V>, before: V) -> V { before.plus(amounts.rise) }
+fn fall_by_amount<V: Level>(amounts: Amounts<V>, after: V) -> V { after.plus(amounts.fall) }
+
+// The sweeps only see the sums, and a negative amount can vanish in one by rounding.
+fn find_bad_amount<V: Level>(gap: Size, amounts: Amounts<V>) -> PlanProblem? {
+  if not (amounts.rise >= 0) { return :bad_rise(gap) }
+  if not (amounts.fall >= 0) { return :bad_fall(gap) }
+  none
+}
+
+fn find_no_fault<G: Owned>(_gap: Size, _brought: G) -> PlanProblem? { none }
+
+// The number of items that have been added, and not yet handed out.
+pub fn Plan.waiting(self) -> Size { @window.size }
+
+// Adds the next item, and the gap before it. The first item has no such gap, so there it's ignored.
+pub fn Plan.add(edit self, item: Item<V>, take gap: G? = none) fails PlanProblem {
+  number = @window.size
+  if has_nan(item) { fail :not_a_number(number) }
+  if item.ceiling < @lowest { fail :under_lowest(number) }
+
+  Item { ceiling, floor } = item
+  var entry = Entry { value: ceiling, cause: number, cause_ceiling: ceiling, floor }
+  if @window.last() is some(before) {
+    brought = take gap else fail :missing_gap(number - 1)
+    if @find_fault(number - 1, brought) is some(problem) { fail problem }
+
+    reach = @rise_to(brought, before.value)
+    if not can_hold(before.value, reach) { fail :bad_rise(number - 1) }
+    if reach < ceiling { entry = Entry { ..before, value: reach, floor } }
+    @gaps.push(brought)
+  }
+
+  @window.push(entry)
+}

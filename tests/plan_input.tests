@@ -1,0 +1,71 @@
+// What a running plan refuses.
+import lookahead { Amounts, Item, PlanProblem }
+
+const by_ones = Amounts { rise: 1.0, fall: 1.0 }
+
+test "a lowest ceiling of NaN is refused" {
+  expect lookahead.start_plan(F64.nan()) fails :lowest_not_a_number
+  expect lookahead.start_plan(F32.nan()) fails :lowest_not_a_number
+  expect lookahead.start_plan_by((1, F64.nan()), up_a_gear, up_a_gear) fails :lowest_not_a_number
+}
+
+test "a bad item or gap is named, and uses up no number" {
+  nan = F64.nan()
+  var plan = lookahead.start_plan(-12.0)
+  for number in 0..3 {
+    expect plan.add(Item { ceiling: -13.0 }, by_ones) fails :under_lowest(at) and at == number
+    expect plan.add(Item { ceiling: nan }, by_ones) fails :not_a_number(at) and at == number
+    expect plan.add(Item { ceiling: 0.0, floor: nan }, by_ones) fails :not_a_number(at)
+      and at == number
+    plan.add(Item { ceiling: -12.0 }, by_ones)
+
+    next = Item { ceiling: 0.0 }
+    expect plan.add(next) fails :missing_gap(gap) and gap == number
+    for bad in [-1.0, nan] {
+      expect plan.add(next, Amounts { ..by_ones, rise: bad }) fails :bad_rise(gap) and gap == number
+      expect plan.add(next, Amounts { ..by_ones, fall: bad }) fails :bad_fall(gap) and gap == number
+    }
+
+    expect plan.waiting() == number + 1
+  }
+}
+
+test "the first item needs no gap, and one that it brings is ignored" {
+  var plan = lookahead.start_plan(0)
+  plan.add(Item { ceiling: 5 }, each(none, some(Amounts { rise: -1, fall: -1 })))
+  expect plan.waiting() == 1
+}
+
+test "a negative amount is refused even where adding it changes nothing" {
+  item = Item { ceiling: 1e30 }
+  var plan = lookahead.start_plan(1e30)
+  plan.add(item)
+  expect plan.add(item, Amounts { ..by_ones, rise: -1.0 }) fails :bad_rise(0)
+  expect plan.add(item, Amounts { ..by_ones, fall: -1.0 }) fails :bad_fall(0)
+}
+
+// A value is a gear and a speed in that gear, and each gap brings the speed in the next gear.
+fn up_a_gear(speed: F64, value: (Int, F64)) -> (Int, F64) { (value.0 + 1, speed) }
+
+fn moved(amount: Int, value: Int) -> Int { value + amount }
+
+test "a bad answer from rise_to fails the add" {
+  var plan = lookahead.start_plan_by(0, moved, moved)
+  plan.add(Item { ceiling: 5 })
+  expect plan.add(Item { ceiling: 5 }, -1) fails :bad_rise(0)
+
+  var gears = lookahead.start_plan_by((0, 0.0), up_a_gear, up_a_gear)
+  gears.add(Item { ceiling: (1, 9.0) })
+  expect gears.add(Item { ceiling: (3, 9.0) }, F64.nan()) fails :bad_rise(0)
+}
+
+fn sentence(problem: PlanProblem) -> Text { "{problem}" }
+
+test sentence {
+  :lowest_not_a_number => "the lowest ceiling isn't a number"
+  :not_a_number(1)     => "item 1 has a bound that isn't a number"
+  :under_lowest(2)     => "item 2 has a ceiling under the lowest that was declared"
+  :missing_gap(3)      => "gap 3 didn't come with the item after it"
+  :bad_rise(4)         => "the limit on rising across gap 4 is negative, or isn't a number"
+  :bad_fall(5)         => "the limit on falling across gap 5 is negative, or isn't a number"
+}
