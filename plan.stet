@@ -5,6 +5,15 @@ part of lookahead
 // How far the value may go up or down across a gap. For no limit, give infinity or the largest Int.
 pub data Amounts<V> { rise: V, fall: V }
 
+// An item's final value, and the item whose ceiling holds it down.
+pub data Settled<V> { item: Size, value: V, cause: Size }
+
+// An item whose floor can't be met is handed out as a conflict, in place of its value.
+pub type Answer<V> = settled(Settled<V>) | conflict(Conflict<V>)
+
+// What one call hands out, in order.
+pub data Batch<V> { answers: List<Answer<V>> = [] }
+
 // These aren't more cases of Problem, since that would break a program that matches on one.
 pub type PlanProblem =
   | lowest_not_a_number
@@ -17,6 +26,8 @@ pub type PlanProblem =
   // This gap's limit is NaN, or wouldn't even let the value stay as it is.
   | bad_rise(Size)
   | bad_fall(Size)
+  // Nothing can be added after the finish.
+  | finished
 
 PlanProblem is Shown {
   fn text(self) -> Text {
@@ -27,6 +38,7 @@ PlanProblem is Shown {
       :missing_gap(gap) => "gap {gap} didn't come with the item after it"
       :bad_rise(gap) => "{Problem<Int>.bad_rise(gap)}"
       :bad_fall(gap) => "{Problem<Int>.bad_fall(gap)}"
+      :finished => "the plan has finished, so nothing can be added"
     }
   }
 }
@@ -49,6 +61,7 @@ pub type Plan<V: Ordered + Plain, G: Owned> {
   // Each item is as high as its own ceiling and those before it allow.
   window: List<Entry<V>> = [],
   gaps: List<G> = [],
+  is_finished: Bool = false,
 } where gaps.size == max(window.size - 1, 0)
 
 // Starts a plan for Ints, F64s or F32s, whose gaps each bring two fixed amounts. No item may have a
@@ -82,11 +95,14 @@ fn find_bad_amount<V: Level>(gap: Size, amounts: Amounts<V>) -> PlanProblem? {
 fn find_no_fault<G: Owned>(_gap: Size, _brought: G) -> PlanProblem? { none }
 
 // The number of items that have been added, and not yet handed out.
-pub fn Plan.waiting(self) -> Size { @window.size }
+pub fn Plan.waiting(self) -> Size {
+  if @is_finished { 0 } else { @window.size }
+}
 
 // Adds the next item, and the gap before it. The first item has no such gap, so there it's ignored.
 pub fn Plan.add(edit self, item: Item<V>, take gap: G? = none) fails PlanProblem {
   number = @window.size
+  if @is_finished { fail :finished }
   if has_nan(item) { fail :not_a_number(number) }
   if item.ceiling < @lowest { fail :under_lowest(number) }
 
@@ -103,4 +119,52 @@ pub fn Plan.add(edit self, item: Item<V>, take gap: G? = none) fails PlanProblem
   }
 
   @window.push(entry)
+}
+
+// Ends the list, and hands out all that's left.
+pub fn Plan.finish(edit self) -> Batch<V> fails PlanProblem {
+  if @is_finished { return Batch {} }
+
+  settled = @lowered(@window.size)
+  @is_finished = true
+  Batch { answers: List.filled_by(settled.size, at => settled[at].answer(at)) }
+}
+
+// The first `count` items of the window, each lowered enough to fall in time for the next.
+fn Plan.lowered(self, count: Size) -> List<Entry<V>> fails PlanProblem {
+  require count <= @window.size
+  claim if succeeds { result.size == count }
+
+  var entries = copy @window[..count]
+  for at in reverse 0..count - 1 {
+    reach = @fall_across(at, entries[at + 1].value)
+    if reach < entries[at].value {
+      entries[at] = Entry { ..entries[at + 1], value: reach, floor: entries[at].floor }
+    }
+  }
+
+  entries
+}
+
+// The most that the value may be before one of the window's gaps, given the value after it.
+fn Plan.fall_across(self, at: Size, after: V) -> V fails PlanProblem {
+  require at < @gaps.size
+
+  reach = @fall_from(@gaps[at], after)
+  if not can_hold(after, reach) { fail :bad_fall(at) }
+  reach
+}
+
+fn Entry.answer<V: Ordered + Plain>(self, item: Size) -> Answer<V> {
+  if @floor is some(floor) and @value < floor {
+    return :conflict(Conflict {
+      item,
+      floor,
+      highest: @value,
+      cause: @cause,
+      ceiling: @cause_ceiling,
+    })
+  }
+
+  :settled(Settled { item, value: @value, cause: @cause })
 }

@@ -59,6 +59,25 @@ test "a bad answer from rise_to fails the add" {
   expect gears.add(Item { ceiling: (3, 9.0) }, F64.nan()) fails :bad_rise(0)
 }
 
+fn moved_back(amount: Int, value: Int) -> Int { value - amount }
+
+test "a bad answer from fall_from fails the finish, and the plan stays open" {
+  var plan = lookahead.start_plan_by(0, moved, moved_back)
+  for amount in [0, 0, 1] { plan.add(Item { ceiling: 5 }, amount) }
+  expect plan.finish() fails :bad_fall(1)
+  expect plan.waiting() == 3
+  expect plan.add(Item { ceiling: 5 }, 0) succeeds
+}
+
+test "nothing can be added after the finish, and nothing is handed out twice" {
+  count = each(0, 1, 3)
+  var plan = lookahead.start_plan(0.0)
+  for _ in 0..count { plan.add(Item { ceiling: 1.0 }, by_ones) }
+  expect plan.finish().answers.size == count
+  expect plan.add(Item { ceiling: 1.0 }, by_ones) fails :finished
+  expect plan.waiting() == 0 and plan.finish() == lookahead.Batch {}
+}
+
 fn sentence(problem: PlanProblem) -> Text { "{problem}" }
 
 test sentence {
@@ -67,5 +86,6 @@ test sentence {
   :under_lowest(2)     => "item 2 has a ceiling under the lowest that was declared"
   :missing_gap(3)      => "gap 3 didn't come with the item after it"
   :bad_rise(4)         => "the limit on rising across gap 4 is negative, or isn't a number"
+  :finished            => "the plan has finished, so nothing can be added"
   :bad_fall(5)         => "the limit on falling across gap 5 is negative, or isn't a number"
 }
