@@ -26,6 +26,9 @@ pub type PlanProblem =
   // This gap's limit is NaN, or wouldn't even let the value stay as it is.
   | bad_rise(Size)
   | bad_fall(Size)
+  // The value before this gap was handed out, and now can't fall far enough. That takes a fall_from
+  // that returns less for a higher value.
+  | broken_promise(Size)
   // Nothing can be added after the finish.
   | finished
 
@@ -38,6 +41,8 @@ PlanProblem is Shown {
       :missing_gap(gap) => "gap {gap} didn't come with the item after it"
       :bad_rise(gap) => "{Problem<Int>.bad_rise(gap)}"
       :bad_fall(gap) => "{Problem<Int>.bad_fall(gap)}"
+      :broken_promise(gap) =>
+        "the limit on falling across gap {gap}, or a later one, " + "gave less for a higher value"
       :finished => "the plan has finished, so nothing can be added"
     }
   }
@@ -58,11 +63,19 @@ pub type Plan<V: Ordered + Plain, G: Owned> {
   fall_from: fn(G, V) -> V,
   find_fault: fn(Size, G) -> PlanProblem?,
 
-  // Each item is as high as its own ceiling and those before it allow.
+  // The last item that was handed out, if any, and those that wait. Each is as high as its own
+  // ceiling and those before it allow.
   window: List<Entry<V>> = [],
   gaps: List<G> = [],
+  handed_out: Size = 0,
   is_finished: Bool = false,
-} where gaps.size == max(window.size - 1, 0)
+} where gaps.size == max(window.size - 1, 0), min(handed_out, 1) <= window.size
+
+// The number of the window's first item.
+fn Plan.start(self) -> Size { max(@handed_out - 1, 0) }
+
+// Where the waiting items begin in the window.
+fn Plan.first_waiting(self) -> Size { min(@handed_out, 1) }
 
 // Starts a plan for Ints, F64s or F32s, whose gaps each bring two fixed amounts. No item may have a
 // ceiling under `lowest`.
@@ -95,13 +108,11 @@ fn find_bad_amount<V: Level>(gap: Size, amounts: Amounts<V>) -> PlanProblem? {
 fn find_no_fault<G: Owned>(_gap: Size, _brought: G) -> PlanProblem? { none }
 
 // The number of items that have been added, and not yet handed out.
-pub fn Plan.waiting(self) -> Size {
-  if @is_finished { 0 } else { @window.size }
-}
+pub fn Plan.waiting(self) -> Size { @window.size - @first_waiting() }
 
 // Adds the next item, and the gap before it. The first item has no such gap, so there it's ignored.
 pub fn Plan.add(edit self, item: Item<V>, take gap: G? = none) fails PlanProblem {
-  number = @window.size
+  number = @handed_out + @waiting()
   if @is_finished { fail :finished }
   if has_nan(item) { fail :not_a_number(number) }
   if item.ceiling < @lowest { fail :under_lowest(number) }
@@ -121,13 +132,46 @@ pub fn Plan.add(edit self, item: Item<V>, take gap: G? = none) fails PlanProblem
   @window.push(entry)
 }
 
+// Hands out the items whose value and cause no later item could change.
+pub fn Plan.take_settled(edit self) -> Batch<V> fails PlanProblem { @hand_out(@count_settled()) }
+
 // Ends the list, and hands out all that's left.
 pub fn Plan.finish(edit self) -> Batch<V> fails PlanProblem {
-  if @is_finished { return Batch {} }
-
-  settled = @lowered(@window.size)
+  batch = @hand_out(@window.size)
   @is_finished = true
-  Batch { answers: List.filled_by(settled.size, at => settled[at].answer(at)) }
+  batch
+}
+
+// How many of the window's items are settled. The worst that can come is the lowest ceiling, after
+// a gap that allows no fall. It would become the cause of each item that it lowered, and it stops
+// at the first that it doesn't lower. Nothing can get past that item to those before it.
+fn Plan.count_settled(self) -> Size fails PlanProblem {
+  claim if succeeds { result <= @window.size }
+
+  var worst = @lowest
+  for at in reverse @first_waiting()..@window.size {
+    if at < @gaps.size { worst = @fall_across(at, worst) }
+    if @window[at].value <= worst { return at + 1 }
+  }
+
+  0
+}
+
+// Hands out those that still wait among the window's first `count` items.
+fn Plan.hand_out(edit self, count: Size) -> Batch<V> fails PlanProblem {
+  require count <= @window.size
+
+  if count <= @first_waiting() { return Batch {} }
+  entries = @lowered(count)
+
+  start = @start()
+  var batch = Batch<V> {}
+  for at in @first_waiting()..count { batch.answers.push(entries[at].answer(start + at)) }
+
+  @window.remove_range(0, count - 1)
+  @gaps.remove_range(0, count - 1)
+  @handed_out = start + count
+  batch
 }
 
 // The first `count` items of the window, each lowered enough to fall in time for the next.
@@ -139,6 +183,7 @@ fn Plan.lowered(self, count: Size) -> List<Entry<V>> fails PlanProblem {
   for at in reverse 0..count - 1 {
     reach = @fall_across(at, entries[at + 1].value)
     if reach < entries[at].value {
+      if at < @first_waiting() { fail :broken_promise(@start()) }
       entries[at] = Entry { ..entries[at + 1], value: reach, floor: entries[at].floor }
     }
   }
@@ -151,7 +196,7 @@ fn Plan.fall_across(self, at: Size, after: V) -> V fails PlanProblem {
   require at < @gaps.size
 
   reach = @fall_from(@gaps[at], after)
-  if not can_hold(after, reach) { fail :bad_fall(at) }
+  if not can_hold(after, reach) { fail :bad_fall(@start() + at) }
   reach
 }
 

@@ -1,5 +1,5 @@
 // Worked examples of a running plan.
-import lookahead { Amounts, Batch, Item }
+import lookahead { Amounts, Batch, Item, Plan }
 
 // An item is written as number: value (cause).
 fn told<V: Shown + Plain>(batch: Batch<V>) -> Text {
@@ -9,6 +9,119 @@ fn told<V: Shown + Plain>(batch: Batch<V>) -> Text {
   })
 
   answers.join(", ")
+}
+
+// Adds an item that has no floor, and takes.
+fn after_adding<V: Ordered + Shown + Plain, G: Owned>(
+  edit plan: Plan<V, G>,
+  ceiling: V,
+  take gap: G,
+) -> Text {
+  plan.add(Item { ceiling }, gap)
+  told(plan.take_settled())
+}
+
+test "an item waits until even the lowest ceiling couldn't reach it" {
+  var plan = lookahead.start_plan(0)
+  takes = [9, 9, 9, 9, 1, 9, 9, 9].map(ceiling => {
+    after_adding(edit plan, ceiling, Amounts { rise: 3, fall: 2 })
+  })
+
+  expect takes[..5].all(text => text == "")
+  expect takes[5..] == ["0: 9 (0), 1: 7 (4), 2: 5 (4), 3: 3 (4), 4: 1 (4)", "", "5: 4 (4)"]
+  expect plan.waiting() == 2
+  expect told(plan.finish()) == "6: 7 (4), 7: 9 (7)"
+}
+
+test "an item that the lowest ceiling could only tie with is settled" {
+  var plan = lookahead.start_plan(0)
+  takes = [4, 4, 4, 4, 0].map(ceiling => {
+    after_adding(edit plan, ceiling, Amounts { rise: 2, fall: 2 })
+  })
+
+  expect takes == ["", "", "0: 4 (0)", "1: 4 (1)", "2: 4 (2), 3: 2 (4), 4: 0 (4)"]
+  expect told(plan.finish()) == ""
+}
+
+test "a conflict is handed out once it's settled, and the plan goes on" {
+  steep = Amounts { rise: 3, fall: 9 }
+  var plan = lookahead.start_plan(0)
+  expect after_adding(edit plan, 0, steep) == "0: 0 (0)"
+
+  plan.add(Item { ceiling: 9, floor: 5 }, steep)
+  plan.add(Item { ceiling: 9, floor: 6 }, steep)
+  expect told(plan.take_settled())
+    == "item 1 has a floor of 5, but the ceiling of 0 at item 0 holds it to 3"
+
+  plan.add(Item { ceiling: 9, floor: 8 }, steep)
+  expect after_adding(edit plan, 1, Amounts { rise: 3, fall: 2 }) == "2: 6 (0)"
+  expect told(plan.finish())
+    == "item 3 has a floor of 8, but the ceiling of 1 at item 4 holds it to 3, 4: 1 (4)"
+}
+
+test "a conflict quotes a ceiling that was handed out long ago" {
+  var plan = lookahead.start_plan(0)
+  for at in 0..1000 {
+    _ = after_adding(edit plan, if at == 1 { 7 } else { 9999 }, Amounts { rise: 1, fall: 9999 })
+  }
+
+  plan.add(Item { ceiling: 9999, floor: 5000 }, Amounts { rise: 1, fall: 9999 })
+  expect told(plan.finish())
+    .ends_with("item 1000 has a floor of 5000, but the ceiling of 7 at item 1 holds it to 1006")
+}
+
+test "a level in decibels goes on after items are refused" {
+  var plan = lookahead.start_plan(-12.0)
+  plan.add(Item { ceiling: 0.0 })
+
+  free = Amounts { rise: 1.0, fall: F64.infinity() }
+  expect plan.add(Item { ceiling: -13.0 }, free) fails :under_lowest(1)
+  expect plan.add(Item { ceiling: F64.nan() }, free) fails :not_a_number(1)
+  expect plan.add(Item { ceiling: 0.0 }, Amounts { ..free, rise: -1.0 }) fails :bad_rise(0)
+
+  expect after_adding(edit plan, 0.0, free) == "0: 0 (0)"
+  expect after_adding(edit plan, -12.0, Amounts { rise: 1.0, fall: 6.0 }) == "1: -6 (2), 2: -12 (2)"
+  expect told(plan.finish()) == ""
+}
+
+fn faster(distance: F64, speed: F64) -> F64 { (speed * speed + distance).sqrt() }
+
+test "each gap brings the distance that a speed's limits need" {
+  var plan = lookahead.start_plan_by(0.0, faster, faster)
+  plan.add(Item { ceiling: 0.0 })
+  expect told(plan.take_settled()) == "0: 0 (0)"
+
+  takes = [(5.0, 16.0), (5.0, 9.0), (5.0, 9.0), (5.0, 16.0), (0.0, 9.0)].map(
+    ((ceiling, distance)) => { after_adding(edit plan, ceiling, distance) }
+  )
+
+  expect takes == ["", "", "1: 4 (0)", "2: 5 (2)", "3: 5 (3), 4: 3 (5), 5: 0 (5)"]
+  expect told(plan.finish()) == ""
+}
+
+fn up_by(amount: Int, before: Int) -> Int { before + amount }
+
+fn only_to_zero(amount: Int, after: Int) -> Int {
+  if after == 0 { amount } else { after }
+}
+
+test "a broken promise fails, and doesn't hand out a step that breaks a limit" {
+  var plan = lookahead.start_plan_by(0, up_by, only_to_zero)
+  plan.add(Item { ceiling: 9 })
+  expect after_adding(edit plan, 9, 9) == "0: 9 (0)"
+
+  plan.add(Item { ceiling: 3 }, 9)
+  expect plan.finish() fails :broken_promise(0)
+  expect plan.waiting() == 2
+}
+
+test "a lone item waits, unless it's at the lowest ceiling" {
+  gap = Amounts { rise: 9, fall: 9 }
+  var plan = lookahead.start_plan(0)
+  expect after_adding(edit plan, 5, gap) == "" and told(plan.finish()) == "0: 5 (0)"
+
+  var level = lookahead.start_plan(5)
+  expect after_adding(edit level, 5, gap) == "0: 5 (0)" and told(level.finish()) == ""
 }
 
 test "the finish hands out every item, with a conflict in place of a value under its floor" {

@@ -10,7 +10,7 @@ test "a lowest ceiling of NaN is refused" {
 }
 
 test "a bad item or gap is named, and uses up no number" {
-  nan = F64.nan()
+  (nan, is_taken) = (F64.nan(), each(false, true))
   var plan = lookahead.start_plan(-12.0)
   for number in 0..3 {
     expect plan.add(Item { ceiling: -13.0 }, by_ones) fails :under_lowest(at) and at == number
@@ -18,6 +18,7 @@ test "a bad item or gap is named, and uses up no number" {
     expect plan.add(Item { ceiling: 0.0, floor: nan }, by_ones) fails :not_a_number(at)
       and at == number
     plan.add(Item { ceiling: -12.0 }, by_ones)
+    if is_taken { _ = plan.take_settled() }
 
     next = Item { ceiling: 0.0 }
     expect plan.add(next) fails :missing_gap(gap) and gap == number
@@ -26,7 +27,7 @@ test "a bad item or gap is named, and uses up no number" {
       expect plan.add(next, Amounts { ..by_ones, fall: bad }) fails :bad_fall(gap) and gap == number
     }
 
-    expect plan.waiting() == number + 1
+    expect plan.waiting() == if is_taken { 0 } else { number + 1 }
   }
 }
 
@@ -69,6 +70,16 @@ test "a bad answer from fall_from fails the finish, and the plan stays open" {
   expect plan.add(Item { ceiling: 5 }, 0) succeeds
 }
 
+test "a bad answer from fall_from fails the take, naming the gap from the plan's start" {
+  var plan = lookahead.start_plan_by(0, moved, moved_back)
+  for ceiling in [5, 5, 0] { plan.add(Item { ceiling }, 0) }
+  expect plan.take_settled().answers.size == 3
+
+  for amount in [0, 1] { plan.add(Item { ceiling: 5 }, amount) }
+  expect plan.take_settled() fails :bad_fall(3)
+  expect plan.waiting() == 2
+}
+
 test "nothing can be added after the finish, and nothing is handed out twice" {
   count = each(0, 1, 3)
   var plan = lookahead.start_plan(0.0)
@@ -76,6 +87,7 @@ test "nothing can be added after the finish, and nothing is handed out twice" {
   expect plan.finish().answers.size == count
   expect plan.add(Item { ceiling: 1.0 }, by_ones) fails :finished
   expect plan.waiting() == 0 and plan.finish() == lookahead.Batch {}
+  expect plan.take_settled() == lookahead.Batch {}
 }
 
 fn sentence(problem: PlanProblem) -> Text { "{problem}" }
@@ -86,6 +98,7 @@ test sentence {
   :under_lowest(2)     => "item 2 has a ceiling under the lowest that was declared"
   :missing_gap(3)      => "gap 3 didn't come with the item after it"
   :bad_rise(4)         => "the limit on rising across gap 4 is negative, or isn't a number"
+  :broken_promise(6)   => "the limit on falling across gap 6, or a later one, gave less for a higher value"
   :finished            => "the plan has finished, so nothing can be added"
   :bad_fall(5)         => "the limit on falling across gap 5 is negative, or isn't a number"
 }
