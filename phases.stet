@@ -90,3 +90,36 @@ fn hold_from<V: Ordered>(values: [V], causes: [Size], first: Size) -> Phase {
 
   Phase { direction: :holding, first, last, cause: causes[first] }
 }
+
+// The phase that a list ends in so far, when the list is still arriving.
+pub type Open {
+  pub readonly phase: Phase,
+  is_at_ceiling: Bool,  // Whether it's a hold that has met an item at its own ceiling.
+}
+
+// The phase that this gap would be by itself, given the values and causes on each side of it.
+pub fn across<V: Ordered>(gap: Size, values: (V, V), causes: (Size, Size)) -> Open {
+  (first, last) = (gap, gap + 1)
+  (direction, cause): (Direction, Size) = if values.0 < values.1 {
+    (:rising, causes.0)
+  } else if values.0 > values.1 {
+    (:falling, causes.1)
+  } else {
+    (:holding, if causes.0 != first and causes.1 == last { last } else { causes.0 })
+  }
+
+  is_at_ceiling = direction is :holding and (causes.0 == first or causes.1 == last)
+  Open { phase: Phase { direction, first, last, cause }, is_at_ceiling }
+}
+
+// Takes in the next gap, or returns none if that starts another phase.
+pub fn Open.joined(self, next: Open) -> Open? {
+  if next.phase.direction != @phase.direction { return none }
+  if @phase.direction is not :holding and next.phase.cause != @phase.cause { return none }
+
+  cause = if next.is_at_ceiling and not @is_at_ceiling { next.phase.cause } else { @phase.cause }
+  Open {
+    phase: Phase { ..@phase, last: next.phase.last, cause },
+    is_at_ceiling: @is_at_ceiling or next.is_at_ceiling,
+  }
+}

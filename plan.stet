@@ -11,8 +11,9 @@ pub data Settled<V> { item: Size, value: V, cause: Size }
 // An item whose floor can't be met is handed out as a conflict, in place of its value.
 pub type Answer<V> = settled(Settled<V>) | conflict(Conflict<V>)
 
-// What one call hands out, in order.
-pub data Batch<V> { answers: List<Answer<V>> = [] }
+// What one call hands out, in order. A phase comes with the first item beyond its last, or else at
+// the finish.
+pub data Batch<V> { answers: List<Answer<V>> = [], phases: List<Phase> = [] }
 
 // These aren't more cases of Problem, since that would break a program that matches on one.
 pub type PlanProblem =
@@ -68,6 +69,7 @@ pub type Plan<V: Ordered + Plain, G: Owned> {
   window: List<Entry<V>> = [],
   gaps: List<G> = [],
   handed_out: Size = 0,
+  open: phases.Open? = none,  // The phase that ends at the last item handed out.
   is_finished: Bool = false,
 } where gaps.size == max(window.size - 1, 0), min(handed_out, 1) <= window.size
 
@@ -137,7 +139,8 @@ pub fn Plan.take_settled(edit self) -> Batch<V> fails PlanProblem { @hand_out(@c
 
 // Ends the list, and hands out all that's left.
 pub fn Plan.finish(edit self) -> Batch<V> fails PlanProblem {
-  batch = @hand_out(@window.size)
+  var batch = @hand_out(@window.size)
+  if @open.take() is some(open) { batch.phases.push(open.phase) }
   @is_finished = true
   batch
 }
@@ -167,6 +170,7 @@ fn Plan.hand_out(edit self, count: Size) -> Batch<V> fails PlanProblem {
   start = @start()
   var batch = Batch<V> {}
   for at in @first_waiting()..count { batch.answers.push(entries[at].answer(start + at)) }
+  batch.phases = close_phases(edit @open, entries, start)
 
   @window.remove_range(0, count - 1)
   @gaps.remove_range(0, count - 1)
@@ -198,6 +202,29 @@ fn Plan.fall_across(self, at: Size, after: V) -> V fails PlanProblem {
   reach = @fall_from(@gaps[at], after)
   if not can_hold(after, reach) { fail :bad_fall(@start() + at) }
   reach
+}
+
+// Carries the open phase along these items, of which the first has the number `start`, and returns
+// the phases that end on the way.
+fn close_phases<V: Ordered + Plain>(
+  edit open: phases.Open?,
+  entries: [Entry<V>],
+  start: Size,
+) -> List<Phase> {
+  var closed = List<Phase>()
+  for at in 0..entries.size - 1 {
+    (before, after) = (entries[at], entries[at + 1])
+    next = phases.across(start + at, (before.value, after.value), (before.cause, after.cause))
+    if open is some(current) {
+      joined = current.joined(next)
+      if joined is none { closed.push(current.phase) }
+      open = joined else next
+    } else {
+      open = next
+    }
+  }
+
+  closed
 }
 
 fn Entry.answer<V: Ordered + Plain>(self, item: Size) -> Answer<V> {

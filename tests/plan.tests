@@ -8,7 +8,11 @@ fn told<V: Shown + Plain>(batch: Batch<V>) -> Text {
     :conflict(conflict) => "{conflict}"
   })
 
-  answers.join(", ")
+  phases = batch.phases.map(phase => {
+    "{phase.direction.name} {phase.first}-{phase.last} by {phase.cause}"
+  })
+
+  (answers + phases).join(", ")
 }
 
 // Adds an item that has no floor, and takes.
@@ -28,9 +32,10 @@ test "an item waits until even the lowest ceiling couldn't reach it" {
   })
 
   expect takes[..5].all(text => text == "")
-  expect takes[5..] == ["0: 9 (0), 1: 7 (4), 2: 5 (4), 3: 3 (4), 4: 1 (4)", "", "5: 4 (4)"]
+  expect takes[5..]
+    == ["0: 9 (0), 1: 7 (4), 2: 5 (4), 3: 3 (4), 4: 1 (4)", "", "5: 4 (4), falling 0-4 by 4"]
   expect plan.waiting() == 2
-  expect told(plan.finish()) == "6: 7 (4), 7: 9 (7)"
+  expect told(plan.finish()) == "6: 7 (4), 7: 9 (7), rising 4-7 by 4"
 }
 
 test "an item that the lowest ceiling could only tie with is settled" {
@@ -39,8 +44,8 @@ test "an item that the lowest ceiling could only tie with is settled" {
     after_adding(edit plan, ceiling, Amounts { rise: 2, fall: 2 })
   })
 
-  expect takes == ["", "", "0: 4 (0)", "1: 4 (1)", "2: 4 (2), 3: 2 (4), 4: 0 (4)"]
-  expect told(plan.finish()) == ""
+  expect takes == ["", "", "0: 4 (0)", "1: 4 (1)", "2: 4 (2), 3: 2 (4), 4: 0 (4), holding 0-2 by 0"]
+  expect told(plan.finish()) == "falling 2-4 by 4"
 }
 
 test "a conflict is handed out once it's settled, and the plan goes on" {
@@ -56,7 +61,8 @@ test "a conflict is handed out once it's settled, and the plan goes on" {
   plan.add(Item { ceiling: 9, floor: 8 }, steep)
   expect after_adding(edit plan, 1, Amounts { rise: 3, fall: 2 }) == "2: 6 (0)"
   expect told(plan.finish())
-    == "item 3 has a floor of 8, but the ceiling of 1 at item 4 holds it to 3, 4: 1 (4)"
+    == "item 3 has a floor of 8, but the ceiling of 1 at item 4 holds it to 3, 4: 1 (4), "
+      + "rising 0-2 by 0, falling 2-4 by 4"
 }
 
 test "a conflict quotes a ceiling that was handed out long ago" {
@@ -67,7 +73,7 @@ test "a conflict quotes a ceiling that was handed out long ago" {
 
   plan.add(Item { ceiling: 9999, floor: 5000 }, Amounts { rise: 1, fall: 9999 })
   expect told(plan.finish())
-    .ends_with("item 1000 has a floor of 5000, but the ceiling of 7 at item 1 holds it to 1006")
+    .contains("item 1000 has a floor of 5000, but the ceiling of 7 at item 1 holds it to 1006")
 }
 
 test "a level in decibels goes on after items are refused" {
@@ -81,7 +87,7 @@ test "a level in decibels goes on after items are refused" {
 
   expect after_adding(edit plan, 0.0, free) == "0: 0 (0)"
   expect after_adding(edit plan, -12.0, Amounts { rise: 1.0, fall: 6.0 }) == "1: -6 (2), 2: -12 (2)"
-  expect told(plan.finish()) == ""
+  expect told(plan.finish()) == "falling 0-2 by 2"
 }
 
 fn faster(distance: F64, speed: F64) -> F64 { (speed * speed + distance).sqrt() }
@@ -95,8 +101,14 @@ test "each gap brings the distance that a speed's limits need" {
     ((ceiling, distance)) => { after_adding(edit plan, ceiling, distance) }
   )
 
-  expect takes == ["", "", "1: 4 (0)", "2: 5 (2)", "3: 5 (3), 4: 3 (5), 5: 0 (5)"]
-  expect told(plan.finish()) == ""
+  expect takes == [
+    "",
+    "",
+    "1: 4 (0)",
+    "2: 5 (2)",
+    "3: 5 (3), 4: 3 (5), 5: 0 (5), rising 0-2 by 0, holding 2-3 by 2",
+  ]
+  expect told(plan.finish()) == "falling 3-5 by 5"
 }
 
 fn up_by(amount: Int, before: Int) -> Int { before + amount }
@@ -131,10 +143,20 @@ test "the finish hands out every item, with a conflict in place of a value under
   }
 
   expect told(plan.finish())
-    == "0: 3 (2), item 1 has a floor of 3, but the ceiling of 1 at item 2 holds it to 2, 2: 1 (2)"
+    == "0: 3 (2), item 1 has a floor of 3, but the ceiling of 1 at item 2 holds it to 2, 2: 1 (2), "
+      + "falling 0-2 by 2"
 }
 
 test "a plan that's finished with no items gives nothing" {
   var plan = lookahead.start_plan(0)
   expect told(plan.finish()) == ""
+}
+
+test "a hold names a ceiling that it only meets many takes after it began" {
+  var plan = lookahead.start_plan(0)
+  for at, ceiling in [0] + List.filled(40, 9) + [2, 9, 2] {
+    _ = after_adding(edit plan, ceiling, Amounts { rise: if at == 1 { 2 } else { 0 }, fall: 9 })
+  }
+
+  expect told(plan.finish()) == "43: 2 (43), holding 1-43 by 41"
 }
