@@ -1,4 +1,5 @@
 // Divides a profile into stretches in which the value rises, holds or falls.
+import ./lookahead { Settled }
 import ./rules { are_phases_of, covers, describes, is_complete, names_first_ceiling }
 
 pub type Direction = rising | holding | falling
@@ -97,18 +98,18 @@ pub type Open {
   is_at_ceiling: Bool,  // Whether it's a hold that has met an item at its own ceiling.
 }
 
-// The phase that this gap would be by itself, given the values and causes on each side of it.
-pub fn across<V: Ordered>(gap: Size, values: (V, V), causes: (Size, Size)) -> Open {
-  (first, last) = (gap, gap + 1)
-  (direction, cause): (Direction, Size) = if values.0 < values.1 {
-    (:rising, causes.0)
-  } else if values.0 > values.1 {
-    (:falling, causes.1)
+// The phase that the gap between two neighbors would be by itself.
+pub fn across<V: Ordered>(before: Settled<V>, after: Settled<V>) -> Open {
+  (first, last) = (before.item, after.item)
+  (direction, cause): (Direction, Size) = if before.value < after.value {
+    (:rising, before.cause)
+  } else if before.value > after.value {
+    (:falling, after.cause)
   } else {
-    (:holding, if causes.0 != first and causes.1 == last { last } else { causes.0 })
+    (:holding, if before.cause != first and after.cause == last { last } else { before.cause })
   }
 
-  is_at_ceiling = direction is :holding and (causes.0 == first or causes.1 == last)
+  is_at_ceiling = direction is :holding and (before.cause == first or after.cause == last)
   Open { phase: Phase { direction, first, last, cause }, is_at_ceiling }
 }
 

@@ -68,10 +68,14 @@ pub type Plan<V: Ordered + Plain, G: Owned> {
   // ceiling and those before it allow.
   window: List<Entry<V>> = [],
   gaps: List<G> = [],
+  added: Size = 0,
   handed_out: Size = 0,
   open: phases.Open? = none,  // The phase that ends at the last item handed out.
   is_finished: Bool = false,
-} where gaps.size == max(window.size - 1, 0), min(handed_out, 1) <= window.size
+}
+  where gaps.size == max(window.size - 1, 0),
+    handed_out <= added,
+    window.size == added - max(handed_out - 1, 0)
 
 // The number of the window's first item.
 fn Plan.start(self) -> Size { max(@handed_out - 1, 0) }
@@ -110,11 +114,11 @@ fn find_bad_amount<V: Level>(gap: Size, amounts: Amounts<V>) -> PlanProblem? {
 fn find_no_fault<G: Owned>(_gap: Size, _brought: G) -> PlanProblem? { none }
 
 // The number of items that have been added, and not yet handed out.
-pub fn Plan.waiting(self) -> Size { @window.size - @first_waiting() }
+pub fn Plan.waiting(self) -> Size { @added - @handed_out }
 
 // Adds the next item, and the gap before it. The first item has no such gap, so there it's ignored.
 pub fn Plan.add(edit self, item: Item<V>, take gap: G? = none) fails PlanProblem {
-  number = @handed_out + @waiting()
+  number = @added
   if @is_finished { fail :finished }
   if has_nan(item) { fail :not_a_number(number) }
   if item.ceiling < @lowest { fail :under_lowest(number) }
@@ -132,6 +136,7 @@ pub fn Plan.add(edit self, item: Item<V>, take gap: G? = none) fails PlanProblem
   }
 
   @window.push(entry)
+  @added += 1
 }
 
 // Hands out the items whose value and cause no later item could change.
@@ -211,10 +216,11 @@ fn close_phases<V: Ordered + Plain>(
   entries: [Entry<V>],
   start: Size,
 ) -> List<Phase> {
+  require start + entries.size <= Size.largest()
+
   var closed = List<Phase>()
   for at in 0..entries.size - 1 {
-    (before, after) = (entries[at], entries[at + 1])
-    next = phases.across(start + at, (before.value, after.value), (before.cause, after.cause))
+    next = phases.across(entries[at].settled(start + at), entries[at + 1].settled(start + at + 1))
     if open is some(current) {
       joined = current.joined(next)
       if joined is none { closed.push(current.phase) }
@@ -238,5 +244,9 @@ fn Entry.answer<V: Ordered + Plain>(self, item: Size) -> Answer<V> {
     })
   }
 
-  :settled(Settled { item, value: @value, cause: @cause })
+  :settled(@settled(item))
+}
+
+fn Entry.settled<V: Plain>(self, item: Size) -> Settled<V> {
+  Settled { item, value: @value, cause: @cause }
 }
