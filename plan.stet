@@ -43,7 +43,7 @@ PlanProblem is Shown {
       :bad_rise(gap) => "{Problem<Int>.bad_rise(gap)}"
       :bad_fall(gap) => "{Problem<Int>.bad_fall(gap)}"
       :broken_promise(gap) =>
-        "the limit on falling across gap {gap}, or a later one, " + "gave less for a higher value"
+        "the limit on falling across gap {gap}, or a later one, gave less for a higher value"
       :finished => "the plan has finished, so nothing can be added"
     }
   }
@@ -68,6 +68,8 @@ pub type Plan<V: Ordered + Plain, G: Owned> {
   // ceiling and those before it allow.
   window: List<Entry<V>> = [],
   gaps: List<G> = [],
+  peak_size: Size = 0,  // The most that a take has found in the window, since it last shrank.
+
   added: Size = 0,
   handed_out: Size = 0,
   open: phases.Open? = none,  // The phase that ends at the last item handed out.
@@ -177,9 +179,19 @@ fn Plan.hand_out(edit self, count: Size) -> Batch<V> fails PlanProblem {
   for at in @first_waiting()..count { batch.answers.push(entries[at].answer(start + at)) }
   batch.phases = close_phases(edit @open, entries, start)
 
+  @peak_size = max(@peak_size, @window.size)
   @window.remove_range(0, count - 1)
   @gaps.remove_range(0, count - 1)
   @handed_out = start + count
+
+  // The room that a long wait needed is given back. Doing so at every take would make each add that
+  // followed one copy the window.
+  if @window.size < @peak_size / 4 {
+    @window.shrink_to_fit()
+    @gaps.shrink_to_fit()
+    @peak_size = @window.size
+  }
+
   batch
 }
 

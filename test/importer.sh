@@ -1,5 +1,5 @@
 #!/bin/sh
-# Adds the package to a fresh program, as a user would, and runs ten million items through it.
+# Adds the package to a fresh program, as a user would, and runs millions of items through it.
 # `stet add` can reject a package that `stet prove` passes, so only this shows that it's usable.
 set -eu
 
@@ -23,4 +23,9 @@ one hold: 1 phases, for item 9999999
 zigzag: 9999999 phases
 floors: 10000000 unmet
 waits: [1s, 4s, 6s, 3s]
+a long run:
+  rising 0-100 for item 0
+  holding 100-99999999 for item 100
+  100000000 items
+a long wait: 10000000 at once, and then 10000000 singly
 END

@@ -1,5 +1,5 @@
 // The program that importer.sh builds. It isn't a .stet file, since its import only works there.
-import you/lookahead { Item }
+import you/lookahead { Amounts, Item, Phase }
 
 const size = 10_000_000
 const last = size - 1
@@ -44,6 +44,45 @@ fn durations() {
   Console.print("waits: {profile.values}")
 }
 
+const by_ones = Amounts { rise: 1, fall: 1 }
+
+fn print_phases(phases: [Phase]) {
+  for phase in phases {
+    Console.print("  {phase.direction.name} {phase.first}-{phase.last} for item {phase.cause}")
+  }
+}
+
+fn long_run() {
+  Console.print("a long run:")
+  var plan = lookahead.start_plan(0), count = 0
+  for at in 0..10 * size {
+    plan.add(Item { ceiling: if at == 0 { 0 } else { 100 } }, by_ones)
+    if (at + 1) % 512 == 0 {
+      batch = plan.take_settled()
+      count += batch.answers.size
+      print_phases(batch.phases)
+      if plan.waiting() != 100 { panic("{plan.waiting()} items wait after item {at}") }
+    }
+  }
+
+  rest = plan.finish()
+  print_phases(rest.phases)
+  Console.print("  {count + rest.answers.size} items")
+}
+
+// Nothing settles until the last of these, and then each take has only one item to look at.
+fn long_wait() {
+  var plan = lookahead.start_plan(0), count = 0
+  for at in 0..size { plan.add(Item { ceiling: if at == last { 0 } else { size } }, by_ones) }
+  at_once = plan.take_settled().answers.size
+  for _ in 0..size {
+    plan.add(Item { ceiling: 0 }, by_ones)
+    count += plan.take_settled().answers.size
+  }
+
+  Console.print("a long wait: {at_once} at once, and then {count} singly")
+}
+
 // A function can't fail with problems of two types, so each of these stops at its own.
 fn main() {
   ints() catch problem { panic("{problem}") }
@@ -51,4 +90,6 @@ fn main() {
   narrow_floats() catch problem { panic("{problem}") }
   floors() catch problem { panic("{problem}") }
   durations() catch problem { panic("{problem}") }
+  long_run() catch problem { panic("{problem}") }
+  long_wait() catch problem { panic("{problem}") }
 }
