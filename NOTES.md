@@ -21,4 +21,3 @@ None.
 - `highest` asks for each gap's amounts twice. Neither it nor `highest_by` asks about a gap after the last item.
 - Floats are compared exactly, so a step the size of a rounding error is a rise or a fall.
 - A plan that has finished refuses to add, but another take or finish just hands out nothing.
-- Adding doesn't ask `fall_from` anything, so a bad answer from it only shows at a take or the finish.

@@ -21,10 +21,12 @@ fn main() {
 
 demo/main.stet plans a conveyor's speeds, and handles a floor that can't be met. Run it with `stet build demo/main.stet -o tmp/demo && tmp/demo`.
 
+If your list is still arriving, use a [running plan](#a-running-plan).
+
 ## The two calls
 Each takes a list of `Item { ceiling, floor }`, where the floor is optional. Items are numbered from 0, and gap n lies between item n and item n + 1. The limits say nothing about what happens inside a gap. To start or end at a given value, make it that item's ceiling and its floor.
 
-**`highest(items, rise, fall)`** is for Int, F64 and F32. The value may go up by `rise(gap)` across a gap, or down by `fall(gap)`. Use infinity or the largest Int for no limit, or for no ceiling. With floats, the most that a step can reach is `value + amount`, rounded as usual. That adds up along a ramp, and matters if the amount is tiny beside the value. An F32 level at -96 climbs by 0.0000076 a step for an amount of 0.000004, and never moves for 0.000003. Use F64 for a slow ramp, or Int for exact steps.
+**`highest(items, rise, fall)`** is for Int, F64 and F32. The value may go up by `rise(gap)` across a gap, or down by `fall(gap)`. Use infinity or the largest Int for no limit, or for no ceiling. With floats, the most that a step can reach is `value + amount`, rounded as usual. That adds up along a ramp, and matters if the amount is tiny beside the value. An F32 level at -96 climbs by 0.0000076 a step for an amount of 0.000004, and never moves for 0.000003. Use F64 for a slow ramp, or Int for exact steps. Floats are compared exactly, so a floor that's missed by a rounding error is unmet.
 
 **`highest_by(items, rise_to, fall_from)`** is for limits that depend on the value, and takes any plain type that has an order, such as a Decimal or a Duration.
 - `rise_to(gap, before)` is the most that the value may be after the gap, given the value before it.
@@ -55,6 +57,104 @@ Otherwise the call fails with a `Problem`, which prints as a sentence.
 
 `highest_by` asks each function about one value at each gap, and what it would return for any other can't get the call refused. `fall_from` is given the later item's final value. `rise_to` is given the most that the earlier item can rise to under its own ceiling and those before it, which may be more than it ends up with. So if your formula drops below the value above some top speed, return `max(value, formula)`.
 
+## A running plan
+A live sound or a queue of moves never has its whole list, and planning it in separate blocks breaks limits at the joins. A running plan accepts items as they arrive, and hands out each answer once it's certain. The answers are exactly those of the whole list.
+
+```stet
+import you/lookahead { Amounts, Batch, Item }
+
+fn play(batch: Batch<Int>) {
+  for answer in batch.answers {
+    match answer {
+      :settled(it) => Console.print("item {it.item} is {it.value}, for item {it.cause}")
+      :conflict(conflict) => Console.print("{conflict}")
+    }
+  }
+
+  for phase in batch.phases {
+    Console.print("{phase.direction.name} from {phase.first} to {phase.last}")
+  }
+}
+
+fn main() {
+  var plan = lookahead.start_plan(lowest: 0)
+  for ceiling in [4, 4, 4, 4, 0] {
+    plan.add(Item { ceiling }, Amounts { rise: 2, fall: 2 })
+    play(plan.take_settled())
+    Console.print("({plan.waiting()} waiting)")
+  }
+
+  play(plan.finish())
+}
+```
+
+It prints:
+
+```text
+(1 waiting)
+(2 waiting)
+item 0 is 4, for item 0
+(2 waiting)
+item 1 is 4, for item 1
+(2 waiting)
+item 2 is 4, for item 2
+item 3 is 2, for item 4
+item 4 is 0, for item 4
+holding from 0 to 2
+(0 waiting)
+falling from 2 to 4
+```
+
+| Call | What it does |
+|-|-|
+| `start_plan(lowest)` | Starts a plan of Int, F64 or F32. Each gap brings its `Amounts { rise, fall }`, which work as they do for `highest`. |
+| `start_plan_by(lowest, rise_to, fall_from)` | Starts a plan of any type that `highest_by` takes. Each gap brings whatever your functions need, and they're given that in place of its number. |
+| `plan.add(item, gap)` | Adds an item, and the gap **before** it. The first item needs none, and one that it brings is ignored. Items and gaps are numbered from the plan's start. |
+| `plan.take_settled()` | Hands out the items whose value and cause no later item could change, each once and in order. A phase comes whole, along with the first item beyond its last. |
+| `plan.waiting()` | Counts the items that haven't been handed out. |
+| `plan.finish()` | Ends the list, and hands out all the items and phases that are left. |
+
+An item whose floor can't be met is handed out as a `Conflict`, in place of its value. The plan goes on, and all else is as if that floor weren't there.
+
+**The lowest ceiling sets the wait.** `lowest` is the lowest ceiling that any item will have, such as 0 for speeds. The plan assumes that such a ceiling could come next, after a gap that allows no fall at all. So an item waits until there's room to fall from its value to `lowest` across the gaps that have arrived after it, or until a later item is settled. With a lowest of -12 dB and a fall of 0.5 dB a sample, a level of 0 dB waits for 24 samples, and with a lowest of -96 dB it waits for 192. Declare it as high as you truly can. If it's minus infinity or the least Int, items may wait until the finish, as they may while the gaps allow no fall.
+
+A plan keeps its functions, so they have to be named ones and not closures. To fix some of their arguments, write `faster(_, _, rate)`. For speeds:
+
+```stet
+import you/lookahead { Item }
+
+fn faster(distance: F64, speed: F64, rate: F64) -> F64 {
+  (speed * speed + 2.0 * rate * distance).sqrt()
+}
+
+fn main() {
+  var plan = lookahead.start_plan_by(0.0, faster(_, _, 0.5), faster(_, _, 0.25))
+  plan.add(Item { ceiling: 0.0 })
+  plan.add(Item { ceiling: 5.0 }, 16.0)
+  plan.add(Item { ceiling: 5.0 }, 32.0)
+  Console.print("{plan.take_settled().answers.size} settled, and {plan.waiting()} waiting")
+}
+```
+
+```text
+2 settled, and 1 waiting
+```
+
+They may be asked, repeatedly, about any value from `lowest` up to the item's ceiling, and your promise has to hold for all of those. If you break it, a take or the finish may fail, but never hands out a step that breaks a limit.
+
+A call that fails leaves the plan as it was, so a refused item uses up no number, and a take that failed will fail again until something is added. It fails with a `PlanProblem`, which prints as a sentence.
+
+| PlanProblem | When |
+|-|-|
+| `:lowest_not_a_number` | The lowest ceiling is NaN. |
+| `:not_a_number(item)`, `:under_lowest(item)` | A ceiling or a floor is NaN, or a ceiling is under the lowest. |
+| `:missing_gap(gap)` | An item after the first came without its gap. |
+| `:bad_rise(gap)`, `:bad_fall(gap)` | An amount is negative or NaN, or a function returned NaN or less than it was given. `fall_from` is only asked by a take or the finish. |
+| `:broken_promise(gap)` | The value before this gap was handed out, and can't fall in time after all. `fall_from` gave less for a higher value, there or at a later gap. |
+| `:finished` | An item was added after the finish. |
+
+Adding takes constant time on average. A take's time, and the plan's memory, go with the number of items waiting, so if many wait, take once for each block and not for each item. Ten million items in blocks of 256 take about 0.25 s (bench/main.stet).
+
 ## What's proved
 These are proved for lists of Int, F64 and F32, of any length, with any limits (rules.stet and proved.stet). For `highest_by` they're also proved for pairs of an Int and an F64.
 - No value is above its ceiling or under its floor, and no step breaks a limit on rising or falling.
@@ -78,3 +178,4 @@ The tests compare the package with a search through every profile of short lists
 - The messages.
 - That your functions are asked about no other gap or value.
 - That the time stays in proportion to the list's length. test/importer.sh adds the package to a fresh program, and fails if lists of ten million items take minutes.
+- A running plan, which is compared with the whole list after every take.
