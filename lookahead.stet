@@ -5,12 +5,13 @@
 
 pub module
 
-part sweeps, plan, proofs/sweeps_proof
+part sweeps, plan, proofs/sweeps_proof, proofs/plan_proof
 
 must only panic explicitly
 
 import ./level { Level }
 import ./phases
+import ./plan_rules { History }
 import ./rules {
   is_held_down, is_no_higher, is_rival, is_traced, is_under_ceilings, meets_floor, obeys_amounts,
   obeys_limits,

@@ -74,6 +74,7 @@ pub type Plan<V: Ordered + Plain, G: Owned> {
   handed_out: Size = 0,
   open: phases.Open? = none,  // The phase that ends at the last item handed out.
   is_finished: Bool = false,
+  history: ProofOnly<History<V, G>> = proof_only(History {}),
 }
   where gaps.size == max(window.size - 1, 0),
     handed_out <= added,
@@ -120,6 +121,13 @@ pub fn Plan.waiting(self) -> Size { @added - @handed_out }
 
 // Adds the next item, and the gap before it. The first item has no such gap, so there it's ignored.
 pub fn Plan.add(edit self, item: Item<V>, take gap: G? = none) fails PlanProblem {
+  claim if fails { identical(self, old self) }
+  claim if fails problem { (old self).is_refusal(problem, item, gap) }
+  claim if succeeds { (old self).can_add(item, gap) }
+  claim if succeeds { identical(@history, (old @history).adding(item, gap)) }
+  claim if (old self).is_safe() { @is_safe() }
+
+  spec history = @history.adding(item, gap)
   number = @added
   if @is_finished { fail :finished }
   if has_nan(item) { fail :not_a_number(number) }
@@ -139,16 +147,30 @@ pub fn Plan.add(edit self, item: Item<V>, take gap: G? = none) fails PlanProblem
 
   @window.push(entry)
   @added += 1
+  @history = proof_only(history)
 }
 
 // Hands out the items whose value and cause no later item could change.
-pub fn Plan.take_settled(edit self) -> Batch<V> fails PlanProblem { @hand_out(@count_settled()) }
+pub fn Plan.take_settled(edit self) -> Batch<V> fails PlanProblem {
+  claim if fails { identical(self, old self) }
+  claim if succeeds { identical(@history, (old @history).handing_out(result)) }
+  claim if (old self).is_safe() { @is_safe() }
+
+  @hand_out(@count_settled())
+}
 
 // Ends the list, and hands out all that's left.
 pub fn Plan.finish(edit self) -> Batch<V> fails PlanProblem {
+  claim if fails { identical(self, old self) }
+  claim if succeeds { identical(@history, (old @history).handing_out(result)) }
+  claim if succeeds { @is_finished and @waiting() == 0 }
+  claim if (old self).is_safe() { @is_safe() }
+
+  spec history = @history
   var batch = @hand_out(@window.size)
   if @open.take() is some(open) { batch.phases.push(open.phase) }
   @is_finished = true
+  @history = proof_only(history.handing_out(batch))
   batch
 }
 
@@ -170,19 +192,29 @@ fn Plan.count_settled(self) -> Size fails PlanProblem {
 // Hands out those that still wait among the window's first `count` items.
 fn Plan.hand_out(edit self, count: Size) -> Batch<V> fails PlanProblem {
   require count <= @window.size
+  claim if fails { identical(self, old self) }
+  claim if succeeds { identical(@history, (old @history).handing_out(result)) }
+  claim if succeeds {
+    @handed_out == max(old @handed_out, (old self).start() + count)
+  }
+
+  claim if (old self).is_safe() { @is_safe() }
 
   if count <= @first_waiting() { return Batch {} }
   entries = @lowered(count)
 
   start = @start()
-  var batch = Batch<V> {}
-  for at in @first_waiting()..count { batch.answers.push(entries[at].answer(start + at)) }
-  batch.phases = close_phases(edit @open, entries, start)
+  (first, next) = (@first_waiting(), @handed_out)
+  batch = Batch {
+    answers: List.filled_by(count - first, at => entries[first + at].answer(next + at)),
+    phases: close_phases(edit @open, entries, start),
+  }
 
   @peak_size = max(@peak_size, @window.size)
   @window.remove_range(0, count - 1)
   @gaps.remove_range(0, count - 1)
   @handed_out = start + count
+  @history = proof_only(@history.handing_out(batch))
 
   // The room that a long wait needed is given back. Doing so at every take would make each add that
   // followed one copy the window.
@@ -199,9 +231,12 @@ fn Plan.hand_out(edit self, count: Size) -> Batch<V> fails PlanProblem {
 fn Plan.lowered(self, count: Size) -> List<Entry<V>> fails PlanProblem {
   require count <= @window.size
   claim if succeeds { result.size == count }
+  claim if succeeds { @is_lowered_from(0, result) }
 
   var entries = copy @window[..count]
   for at in reverse 0..count - 1 {
+    invariant @is_lowered_from(at, entries)
+
     reach = @fall_across(at, entries[at + 1].value)
     if reach < entries[at].value {
       if at < @first_waiting() { fail :broken_promise(@start()) }
