@@ -11,7 +11,7 @@ must only panic explicitly
 
 import ./level { Level }
 import ./phases
-import ./plan_rules { History }
+import ./plan_rules { History, Whole }
 import ./rules {
   is_held_down, is_no_higher, is_rival, is_traced, is_under_ceilings, meets_floor, obeys_amounts,
   obeys_limits,
@@ -102,6 +102,19 @@ pub fn highest<V: Level>(
   }
 
   claim if succeeds {
+    any risen: List<V> {
+      rules.is_exact(
+        items,
+        risen,
+        result.values,
+        result.causes,
+        (gap, value) => value.plus(rise(gap)),
+        (gap, value) => value.plus(fall(gap)),
+      )
+    }
+  }
+
+  claim if succeeds {
     rules.are_phases_of(result.phases, result.values, result.causes)
   }
 
@@ -176,6 +189,12 @@ pub fn highest_by<V: Ordered + Plain>(
 
   claim if succeeds {
     rules.breaks_ties(items, result.values, result.causes, rise_to)
+  }
+
+  claim if succeeds {
+    any risen: List<V> {
+      rules.is_exact(items, risen, result.values, result.causes, rise_to, fall_from)
+    }
   }
 
   claim if succeeds {

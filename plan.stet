@@ -126,6 +126,7 @@ pub fn Plan.add(edit self, item: Item<V>, take gap: G? = none) fails PlanProblem
   claim if succeeds { (old self).can_add(item, gap) }
   claim if succeeds { identical(@history, (old @history).adding(item, gap)) }
   claim if (old self).is_safe() { @is_safe() }
+  claim if (old self).is_right() { @is_right() }
 
   spec history = @history.adding(item, gap)
   number = @added
@@ -155,6 +156,7 @@ pub fn Plan.take_settled(edit self) -> Batch<V> fails PlanProblem {
   claim if fails { identical(self, old self) }
   claim if succeeds { identical(@history, (old @history).handing_out(result)) }
   claim if (old self).is_safe() { @is_safe() }
+  claim if (old self).is_right() { @is_right() }
 
   @hand_out(@count_settled())
 }
@@ -165,6 +167,7 @@ pub fn Plan.finish(edit self) -> Batch<V> fails PlanProblem {
   claim if succeeds { identical(@history, (old @history).handing_out(result)) }
   claim if succeeds { @is_finished and @waiting() == 0 }
   claim if (old self).is_safe() { @is_safe() }
+  claim if (old self).is_right() { @is_right() }
 
   spec history = @history
   var batch = @hand_out(@window.size)
@@ -179,9 +182,20 @@ pub fn Plan.finish(edit self) -> Batch<V> fails PlanProblem {
 // at the first that it doesn't lower. Nothing can get past that item to those before it.
 fn Plan.count_settled(self) -> Size fails PlanProblem {
   claim if succeeds { result <= @window.size }
+  claim if succeeds {
+    every whole: Whole<V, G> {
+      if @is_anchored(0, whole) { @is_anchored(result, whole) }
+    }
+  }
 
   var worst = @lowest
   for at in reverse @first_waiting()..@window.size {
+    invariant if at == @window.size { identical(worst, @lowest) }
+    invariant if @is_safe() { worst == worst and @lowest <= worst }
+    invariant every whole: Whole<V, G> {
+      if @is_anchored(0, whole) and at < @window.size { worst <= whole.values[@start() + at] }
+    }
+
     if at < @gaps.size { worst = @fall_across(at, worst) }
     if @window[at].value <= worst { return at + 1 }
   }
@@ -199,6 +213,9 @@ fn Plan.hand_out(edit self, count: Size) -> Batch<V> fails PlanProblem {
   }
 
   claim if (old self).is_safe() { @is_safe() }
+  claim every whole: Whole<V, G> {
+    if (old self).is_anchored(count, whole) { succeeds and @follows(whole) }
+  }
 
   if count <= @first_waiting() { return Batch {} }
   entries = @lowered(count)
@@ -232,10 +249,16 @@ fn Plan.lowered(self, count: Size) -> List<Entry<V>> fails PlanProblem {
   require count <= @window.size
   claim if succeeds { result.size == count }
   claim if succeeds { @is_lowered_from(0, result) }
+  claim every whole: Whole<V, G> {
+    if @is_anchored(count, whole) { succeeds and are_final(result, 0, whole, @start()) }
+  }
 
   var entries = copy @window[..count]
   for at in reverse 0..count - 1 {
     invariant @is_lowered_from(at, entries)
+    invariant every whole: Whole<V, G> {
+      if @is_anchored(count, whole) { are_final(entries, max(at, 0), whole, @start()) }
+    }
 
     reach = @fall_across(at, entries[at + 1].value)
     if reach < entries[at].value {

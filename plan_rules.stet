@@ -1,6 +1,6 @@
 // The words in which a running plan's claims are stated. Like rules.stet, none of this is compiled.
 import ./lookahead { Answer, Batch, Item, Phase }
-import ./rules { is_within, meets_floor }
+import ./rules { is_full_step, is_within, meets_floor }
 
 // All that a plan has accepted, and all that it has handed out.
 pub spec data History<V, G> {
@@ -55,5 +55,91 @@ pub spec fn History.is_safe<V: Ordered + Plain, G: Owned>(
       (before, after) = (value_of(@answers[gap]), value_of(@answers[gap + 1]))
       is_within(before, after, rise_to(@gaps[gap], before))
         and is_within(after, before, fall_from(@gaps[gap], after))
+    }
+}
+
+// The answer has this item's value and cause, and a conflict quotes the caller's floor and ceiling.
+pub spec fn is_answer<V: Ordered + Plain>(
+  answer: Answer<V>,
+  at: Int,
+  items: [Item<V>],
+  value: V,
+  cause: Size,
+) -> Bool {
+  0 <= at < items.size
+    and cause < items.size
+    and identical(value_of(answer), value)
+    and match answer {
+      :settled(settled) =>
+        settled.item == at and settled.cause == cause and meets_floor(items[at], value)
+      :conflict(conflict) => conflict.item == at
+        and conflict.cause == cause
+        and identical(items[at].floor, some(conflict.floor))
+        and identical(conflict.ceiling, items[cause].ceiling)
+        and value < conflict.floor
+    }
+}
+
+// Each answer so far is the one that these values and causes give.
+pub spec fn History.agrees<V: Ordered + Plain, G: Owned>(
+  self,
+  items: [Item<V>],
+  values: [V],
+  causes: [Size],
+) -> Bool {
+  @answers.size <= values.size
+    and values.size == causes.size
+    and every at, answer in @answers { is_answer(answer, at, items, values[at], causes[at]) }
+}
+
+// The list begins with what has been added.
+pub spec fn History.begins(self, items: [Item<V>], gaps: [G]) -> Bool {
+  @items.size <= items.size
+    and @gaps.size <= gaps.size
+    and gaps.size == max(items.size - 1, 0)
+    and (every at, item in @items { identical(item, items[at]) })
+    and every at, gap in @gaps { identical(gap, gaps[at]) }
+}
+
+// The caller's promise, as far as a plan needs it: no value from the lowest up to an item's own can
+// be fallen to from higher than that can.
+pub spec fn keeps_promise<V: Ordered + Plain, G: Owned>(
+  lowest: V,
+  gaps: [G],
+  values: [V],
+  fall_from: pure fn(G, V) -> V uses nothing,
+) -> Bool {
+  gaps.size == max(values.size - 1, 0) and every at, gap in gaps {
+    every lower: V {
+      if lower == lower and lowest <= lower <= values[at + 1] {
+        not (fall_from(gap, values[at + 1]) < fall_from(gap, lower))
+      }
+    }
+  }
+}
+
+// A whole list, and what the two sweeps make of it.
+pub spec data Whole<V, G> {
+  items: List<Item<V>>,
+  gaps: List<G>,
+  risen: List<V>,
+  values: List<V>,
+  causes: List<Size>,
+}
+
+// This is rules.is_exact, for limits that are given what each gap brought.
+pub spec fn Whole.is_exact<V: Ordered + Plain, G: Owned>(
+  self,
+  rise_to: pure fn(G, V) -> V uses nothing,
+  fall_from: pure fn(G, V) -> V uses nothing,
+) -> Bool {
+  last = @items.size - 1
+  rules.are_passed_on(@items, @risen, @values, @causes)
+    and @gaps.size == max(last, 0)
+    and (last < 0
+      or (identical(@risen[0], @items[0].ceiling) and identical(@values[last], @risen[last])))
+    and every at, gap in @gaps {
+      is_full_step(@risen[at], @risen[at + 1], rise_to(gap, @risen[at]), @items[at + 1].ceiling)
+        and is_full_step(@values[at + 1], @values[at], fall_from(gap, @values[at + 1]), @risen[at])
     }
 }

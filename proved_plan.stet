@@ -1,16 +1,19 @@
 // Like proved.stet, this is only here for its proofs. It has a running plan proved for each type of
 // value, with any amounts, and with tables that stand in for the caller's functions.
 import ./level { Level }
-import ./lookahead { Amounts, Item, Plan }
+import ./lookahead { Amounts, Item, Plan, Profile }
+import ./plan_rules { Whole, keeps_promise }
+import ./rules
 
 pub type Call<V, G> = add(Item<V>, G?) | take_settled | finish
 
 // Makes any calls in any order, and carries on after those that fail.
 fn make_calls<V: Ordered + Plain, G: Owned + Copy>(edit plan: Plan<V, G>, calls: [Call<V, G>]) {
-  claim if (old plan).is_safe() { plan.is_safe() }
+  claim if (old plan).is_right() { plan.is_right() }
+  claim plan.is_set_up_like(old plan)
 
   for call in calls {
-    invariant if (old plan).is_safe() { plan.is_safe() }
+    invariant if (old plan).is_right() { plan.is_right() }
 
     match call {
       :add(item, gap) => plan.add(item, gap) catch _ {}
@@ -20,13 +23,70 @@ fn make_calls<V: Ordered + Plain, G: Owned + Copy>(edit plan: Plan<V, G>, calls:
   }
 }
 
-fn run<V: Level>(lowest: V, calls: [Call<V, Amounts<V>>]) -> Plan<V, Amounts<V>> {
+// A plan after any calls, and what the call for a whole list gives for any list without its floors.
+pub data Trial<V: Ordered + Plain, G: Owned> { plan: Plan<V, G>, profile: Profile<V>? }
+
+fn without_floors<V: Plain>(items: [Item<V>]) -> List<Item<V>> {
+  items.map(item => Item { ceiling: item.ceiling })
+}
+
+fn compare<V: Level>(
+  lowest: V,
+  calls: [Call<V, Amounts<V>>],
+  items: [Item<V>],
+  gaps: [Amounts<V>],
+) -> Trial<V, Amounts<V>> {
   claim fails == (lowest != lowest)
-  claim if succeeds { result.is_safe() }
+  claim if succeeds { result.plan.is_safe() }
+  claim if succeeds
+      and result.profile is some(profile)
+      and result.plan.could_be_given(items, gaps) {
+    result.plan.agrees(items, profile)
+  }
 
   var plan = lookahead.start_plan(lowest)
   make_calls(edit plan, calls)
-  plan
+  bare = without_floors(items)
+  profile = lookahead.highest(
+    bare,
+    gap => rise_amount(gaps, gap),
+    gap => fall_amount(gaps, gap),
+  ) catch _ {
+    return Trial { plan, profile: none }
+  }
+
+  prove every at, gap in gaps {
+    if at < items.size - 1 { identical(gap.fall, fall_amount(gaps, at)) and gap.fall >= 0 }
+  }
+
+  proof amounts_keep_promise(lowest, gaps, profile.values)
+  prove every risen: List<V> {
+    if plan.could_be_given(items, gaps)
+        and rules.is_exact(
+          bare,
+          risen,
+          profile.values,
+          profile.causes,
+          (gap, value) => value.plus(rise_amount(gaps, gap)),
+          (gap, value) => value.plus(fall_amount(gaps, gap)),
+        ) {
+      plan.agrees(items, profile)
+    }
+  } by {
+    whole = Whole { items, gaps, risen, values: profile.values, causes: profile.causes }
+    stays_above(whole, lowest, rise_by_amount, fall_by_amount)
+    prove plan.could_become(whole)
+  }
+
+  Trial { plan, profile }
+}
+
+fn rise_amount<V: Level>(gaps: [Amounts<V>], gap: Size) -> V {
+  if gap < gaps.size { gaps[gap].rise } else { 0 }
+}
+
+fn fall_amount<V: Level>(gaps: [Amounts<V>], gap: Size) -> V {
+  if gap < gaps.size { gaps[gap].fall } else { 0 }
 }
 
 // What the caller's functions answer at one gap, for each value that they're asked about.
@@ -64,19 +124,142 @@ fn fall_by_table<V: Keyed>(limits: Limits<V>, after: V) -> V {
   limits.fall_from.get(after.key()) else after
 }
 
-fn run_by<V: Keyed>(lowest: V, calls: [Call<V, Limits<V>>]) -> Plan<V, Limits<V>> {
+fn compare_by<V: Keyed>(
+  lowest: V,
+  calls: [Call<V, Limits<V>>],
+  items: [Item<V>],
+  gaps: [Limits<V>],
+) -> Trial<V, Limits<V>> {
   claim fails == (lowest != lowest)
-  claim if succeeds { result.is_safe() }
+  claim if succeeds { result.plan.is_safe() }
+  claim if succeeds
+      and result.profile is some(profile)
+      and result.plan.could_be_given(items, gaps) {
+    if keeps_promise(lowest, gaps, profile.values, fall_by_table) {
+      result.plan.agrees(items, profile)
+    }
+  }
 
   var plan: Plan<V, Limits<V>> = lookahead.start_plan_by(lowest, rise_by_table, fall_by_table)
   make_calls(edit plan, calls)
-  plan
+  bare = without_floors(items)
+  profile = lookahead.highest_by(
+    bare,
+    (gap, value) => rise_at(gaps, gap, value),
+    (gap, value) => fall_at(gaps, gap, value),
+  ) catch _ {
+    return Trial { plan, profile: none }
+  }
+
+  prove every risen: List<V> {
+    if plan.could_be_given(items, gaps)
+        and keeps_promise(lowest, gaps, profile.values, fall_by_table)
+        and rules.is_exact(
+          bare,
+          risen,
+          profile.values,
+          profile.causes,
+          (gap, value) => rise_at(gaps, gap, value),
+          (gap, value) => fall_at(gaps, gap, value),
+        ) {
+      plan.agrees(items, profile)
+    }
+  } by {
+    whole = Whole { items, gaps, risen, values: profile.values, causes: profile.causes }
+    stays_above(whole, lowest, rise_by_table, fall_by_table)
+    prove plan.could_become(whole)
+  }
+
+  Trial { plan, profile }
 }
 
-pub fn ints(lowest: Int, calls: [Call<Int, Amounts<Int>>]) { _ = run(lowest, calls) }
-pub fn floats(lowest: F64, calls: [Call<F64, Amounts<F64>>]) { _ = run(lowest, calls) }
-pub fn narrow_floats(lowest: F32, calls: [Call<F32, Amounts<F32>>]) { _ = run(lowest, calls) }
-pub fn ints_by(lowest: Int, calls: [Call<Int, Limits<Int>>]) { _ = run_by(lowest, calls) }
-pub fn floats_by(lowest: F64, calls: [Call<F64, Limits<F64>>]) { _ = run_by(lowest, calls) }
-pub fn narrow_floats_by(lowest: F32, calls: [Call<F32, Limits<F32>>]) { _ = run_by(lowest, calls) }
-pub fn pairs_by(lowest: Pair, calls: [Call<Pair, Limits<Pair>>]) { _ = run_by(lowest, calls) }
+fn rise_at<V: Keyed>(gaps: [Limits<V>], gap: Size, before: V) -> V {
+  if gap < gaps.size { rise_by_table(gaps[gap], before) } else { before }
+}
+
+fn fall_at<V: Keyed>(gaps: [Limits<V>], gap: Size, after: V) -> V {
+  if gap < gaps.size { fall_by_table(gaps[gap], after) } else { after }
+}
+
+pub data Case<V, G> { lowest: V, calls: List<Call<V, G>>, items: List<Item<V>>, gaps: List<G> }
+
+pub fn ints(it: Case<Int, Amounts<Int>>) { _ = compare(it.lowest, it.calls, it.items, it.gaps) }
+pub fn floats(it: Case<F64, Amounts<F64>>) { _ = compare(it.lowest, it.calls, it.items, it.gaps) }
+
+pub fn narrow_floats(it: Case<F32, Amounts<F32>>) {
+  _ = compare(it.lowest, it.calls, it.items, it.gaps)
+}
+
+pub fn ints_by(it: Case<Int, Limits<Int>>) {
+  _ = compare_by(it.lowest, it.calls, it.items, it.gaps)
+}
+
+pub fn floats_by(it: Case<F64, Limits<F64>>) {
+  _ = compare_by(it.lowest, it.calls, it.items, it.gaps)
+}
+
+pub fn narrow_floats_by(it: Case<F32, Limits<F32>>) {
+  _ = compare_by(it.lowest, it.calls, it.items, it.gaps)
+}
+
+pub fn pairs_by(it: Case<Pair, Limits<Pair>>) {
+  _ = compare_by(it.lowest, it.calls, it.items, it.gaps)
+}
+
+spec fn rise_by_amount<V: Level>(gap: Amounts<V>, before: V) -> V { before.plus(gap.rise) }
+spec fn fall_by_amount<V: Level>(gap: Amounts<V>, after: V) -> V { after.plus(gap.fall) }
+
+proof fn amounts_keep_promise<V: Level>(lowest: V, gaps: [Amounts<V>], values: [V]) {
+  claim if gaps.size == max(values.size - 1, 0) and every gap in gaps { gap.fall >= 0 } {
+    keeps_promise(lowest, gaps, values, fall_by_amount)
+  }
+}
+
+// Neither sweep takes a value under the lowest ceiling.
+proof fn stays_above<V: Ordered + Plain, G: Owned>(
+  whole: Whole<V, G>,
+  lowest: V,
+  rise_to: pure fn(G, V) -> V uses nothing,
+  fall_from: pure fn(G, V) -> V uses nothing,
+) {
+  require whole.is_exact(rise_to, fall_from), every item in whole.items { lowest <= item.ceiling }
+  claim every value in whole.values { lowest <= value }
+
+  prove every at in 0..whole.items.size { lowest <= whole.risen[at] } by {
+    rises_above(whole, lowest, rise_to, fall_from, at)
+  }
+
+  prove every at in 0..whole.items.size { lowest <= whole.values[at] } by {
+    settles_above(whole, lowest, rise_to, fall_from, at)
+  }
+}
+
+proof fn rises_above<V: Ordered + Plain, G: Owned>(
+  whole: Whole<V, G>,
+  lowest: V,
+  rise_to: pure fn(G, V) -> V uses nothing,
+  fall_from: pure fn(G, V) -> V uses nothing,
+  at: Int,
+) {
+  require whole.is_exact(rise_to, fall_from), every item in whole.items { lowest <= item.ceiling }
+  require 0 <= at < whole.items.size
+  decreases at
+  claim lowest <= whole.risen[at]
+
+  if at > 0 { rises_above(whole, lowest, rise_to, fall_from, at - 1) }
+}
+
+proof fn settles_above<V: Ordered + Plain, G: Owned>(
+  whole: Whole<V, G>,
+  lowest: V,
+  rise_to: pure fn(G, V) -> V uses nothing,
+  fall_from: pure fn(G, V) -> V uses nothing,
+  at: Int,
+) {
+  require whole.is_exact(rise_to, fall_from), every value in whole.risen { lowest <= value }
+  require 0 <= at < whole.items.size
+  decreases whole.items.size - at
+  claim lowest <= whole.values[at]
+
+  if at < whole.items.size - 1 { settles_above(whole, lowest, rise_to, fall_from, at + 1) }
+}

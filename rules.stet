@@ -194,6 +194,44 @@ pub spec fn breaks_ties<V: Ordered + Plain>(
     }
 }
 
+// Only one list of values and causes comes from rising and then settling in that way. That's what a
+// running plan has to match.
+pub spec fn is_exact<V: Ordered + Plain>(
+  items: [Item<V>],
+  risen: [V],
+  values: [V],
+  causes: [Size],
+  rise_to: pure fn(Size, V) -> V uses nothing,
+  fall_from: pure fn(Size, V) -> V uses nothing,
+) -> Bool {
+  is_risen_to(items.size - 1, risen, items, rise_to)
+    and is_settled_from(0, values, risen, fall_from)
+    and are_passed_on(items, risen, values, causes)
+}
+
+// An item has the next one's cause if that lowered it, or else the one before's if that held it
+// down.
+pub spec fn are_passed_on<V: Ordered + Plain>(
+  items: [Item<V>],
+  risen: [V],
+  values: [V],
+  causes: [Size],
+) -> Bool {
+  risen.size == items.size
+    and values.size == items.size
+    and causes.size == items.size
+    and every at, cause in causes {
+      cause < items.size
+        and if values[at] < risen[at] {
+          at < cause and cause == causes[at + 1]
+        } else if risen[at] < items[at].ceiling {
+          cause < at and cause == causes[at - 1]
+        } else {
+          cause == at
+        }
+    }
+}
+
 // No bound is NaN, and at each gap both limits let the value that they're given at least hold.
 pub spec fn is_good_input<V: Ordered + Plain>(
   items: [Item<V>],

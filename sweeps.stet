@@ -21,6 +21,12 @@ fn sweep<V: Ordered + Plain>(
     rules.breaks_ties(items, result.values, result.causes, rise_to)
   }
 
+  claim if succeeds {
+    any risen: List<V> {
+      rules.is_exact(items, risen, result.values, result.causes, rise_to, fall_from)
+    }
+  }
+
   claim if succeeds { rules.is_good_input(items, rise_to, fall_from) }
   claim if fails problem { rules.is_bad_input(problem, items, rise_to, fall_from) }
 
@@ -29,6 +35,7 @@ fn sweep<V: Ordered + Plain>(
   draft.sweep_backward(fall_from)
   proof two_sweeps_suffice(items, forward, draft, rise_to, fall_from)
   prove rules.is_settled_from(0, draft.values, forward.values, fall_from)
+  prove rules.is_exact(items, forward.values, draft.values, draft.causes, rise_to, fall_from)
   proof every_cause_is_nearest(items, draft.values, draft.causes, rise_to, fall_from)
   draft
 }

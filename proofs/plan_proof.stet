@@ -73,3 +73,84 @@ spec fn Plan.is_lowered_from(self, first: Int, entries: [Entry<V>]) -> Bool {
     }
   }
 }
+
+// The plan could go on to be given this whole list, and the caller keeps their promise in it.
+internal spec fn Plan.could_become(self, whole: Whole<V, G>) -> Bool {
+  @history.begins(whole.items, whole.gaps)
+    and (not @is_finished or whole.items.size == @added)
+    and whole.is_exact(@rise_to, @fall_from)
+    and plan_rules.keeps_promise(@lowest, whole.gaps, whole.values, @fall_from)
+    and every value in whole.values { @lowest <= value }
+}
+
+// No later item of the whole list lowers this one.
+spec fn is_anchor<V: Ordered + Plain, G: Owned>(whole: Whole<V, G>, at: Int) -> Bool {
+  0 <= at < whole.values.size and at < whole.risen.size and not (whole.values[at] < whole.risen[at])
+}
+
+spec fn Entry.has_cause<V: Ordered + Plain, G: Owned>(self, whole: Whole<V, G>, at: Int) -> Bool {
+  0 <= at < whole.causes.size
+    and @cause == whole.causes[at]
+    and @cause < whole.items.size
+    and identical(@cause_ceiling, whole.items[@cause].ceiling)
+}
+
+// The window is a part of the whole list's forward sweep, and starts at an item that stays there.
+spec fn Plan.follows(self, whole: Whole<V, G>) -> Bool {
+  start = @start()
+  @added <= whole.risen.size
+    and @history.agrees(whole.items, whole.values, whole.causes)
+    and (@handed_out == 0 or is_anchor(whole, start))
+    and every at, entry in @window {
+      identical(entry.value, whole.risen[start + at])
+        and if is_anchor(whole, start + at) { entry.has_cause(whole, start + at) }
+    }
+}
+
+// Whatever is added later, what has been handed out is what the whole list gives.
+internal spec fn Plan.is_right(self) -> Bool {
+  @is_safe() and every whole: Whole<V, G> {
+    if @could_become(whole) { @follows(whole) }
+  }
+}
+
+// These are the whole list's values and causes, from the item `start` on.
+spec fn are_final<V: Ordered + Plain, G: Owned>(
+  entries: [Entry<V>],
+  first: Int,
+  whole: Whole<V, G>,
+  start: Int,
+) -> Bool {
+  0 <= first
+    and 0 <= start
+    and start + entries.size <= whole.values.size
+    and every at in first..entries.size {
+      identical(entries[at].value, whole.values[start + at])
+        and entries[at].has_cause(whole, start + at)
+    }
+}
+
+// The whole list's backward sweep can start afresh from the last of the window's first items.
+spec fn Plan.is_anchored(self, count: Size, whole: Whole<V, G>) -> Bool {
+  @is_safe()
+    and @could_become(whole)
+    and @follows(whole)
+    and (count == 0 or is_anchor(whole, @start() + count - 1))
+}
+
+internal spec fn Plan.is_set_up_like(self, other: Plan<V, G>) -> Bool {
+  identical(@lowest, other.lowest)
+    and identical(@rise_to, other.rise_to)
+    and identical(@fall_from, other.fall_from)
+}
+
+// The plan could go on to be given this list, or has been given all of it and finished.
+internal spec fn Plan.could_be_given(self, items: [Item<V>], gaps: [G]) -> Bool {
+  @history.begins(items, gaps)
+    and (not @is_finished or items.size == @added)
+    and every item in items { @lowest <= item.ceiling }
+}
+
+internal spec fn Plan.agrees(self, items: [Item<V>], profile: Profile<V>) -> Bool {
+  @history.agrees(items, profile.values, profile.causes)
+}
