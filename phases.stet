@@ -124,3 +124,17 @@ pub fn Open.joined(self, next: Open) -> Open? {
     is_at_ceiling: @is_at_ceiling or next.is_at_ceiling,
   }
 }
+
+// It's as much of this finished phase as has arrived.
+pub spec fn Open.is_start_of(self, finished: Phase, causes: [Size]) -> Bool {
+  Phase { direction, first, last, cause } = @phase
+  direction == finished.direction
+    and first == finished.first
+    and first < last <= finished.last < causes.size
+    and if direction is :holding {
+      @is_at_ceiling == (any at in first..=last { causes[at] == at })
+        and cause == if @is_at_ceiling { finished.cause } else { causes[first] }
+    } else {
+      cause == finished.cause and not @is_at_ceiling
+    }
+}

@@ -217,6 +217,12 @@ fn Plan.hand_out(edit self, count: Size) -> Batch<V> fails PlanProblem {
     if (old self).is_anchored(count, whole) { succeeds and @follows(whole) }
   }
 
+  claim every whole: Whole<V, G> {
+    if (old self).is_anchored(count, whole) and (old self).follows_phases(whole) {
+      @follows_phases(whole)
+    }
+  }
+
   if count <= @first_waiting() { return Batch {} }
   entries = @lowered(count)
 
@@ -224,7 +230,7 @@ fn Plan.hand_out(edit self, count: Size) -> Batch<V> fails PlanProblem {
   (first, next) = (@first_waiting(), @handed_out)
   batch = Batch {
     answers: List.filled_by(count - first, at => entries[first + at].answer(next + at)),
-    phases: close_phases(edit @open, entries, start),
+    phases: @close_phases(entries),
   }
 
   @peak_size = max(@peak_size, @window.size)
@@ -279,24 +285,28 @@ fn Plan.fall_across(self, at: Size, after: V) -> V fails PlanProblem {
   reach
 }
 
-// Carries the open phase along these items, of which the first has the number `start`, and returns
-// the phases that end on the way.
-fn close_phases<V: Ordered + Plain>(
-  edit open: phases.Open?,
-  entries: [Entry<V>],
-  start: Size,
-) -> List<Phase> {
-  require start + entries.size <= Size.largest()
+// Carries the open phase along the window's first items, once they're lowered, and returns the
+// phases that end on the way.
+fn Plan.close_phases(edit self, entries: [Entry<V>]) -> List<Phase> {
+  require 0 < entries.size <= @window.size
+  claim every whole: Whole<V, G> {
+    if (old self).can_close(entries, whole) { @has_closed(result, entries.size - 1, whole) }
+  }
 
+  start = @start()
   var closed = List<Phase>()
   for at in 0..entries.size - 1 {
+    invariant every whole: Whole<V, G> {
+      if (old self).can_close(entries, whole) { @has_closed(closed, at, whole) }
+    }
+
     next = phases.across(entries[at].settled(start + at), entries[at + 1].settled(start + at + 1))
-    if open is some(current) {
-      joined = current.joined(next)
-      if joined is none { closed.push(current.phase) }
-      open = joined else next
+    if @open is some(open) {
+      joined = open.joined(next)
+      if joined is none { closed.push(open.phase) }
+      @open = joined else next
     } else {
-      open = next
+      @open = next
     }
   }
 

@@ -92,6 +92,14 @@ pub spec fn History.agrees<V: Ordered + Plain, G: Owned>(
     and every at, answer in @answers { is_answer(answer, at, items, values[at], causes[at]) }
 }
 
+// The phases so far are the first of these, and each came with the first item beyond its last.
+pub spec fn History.has_phases(self, phases: [Phase], is_finished: Bool) -> Bool {
+  if is_finished { return @phases == phases }
+  @phases.is_prefix_of(phases)
+    and (every phase in @phases { phase.last + 1 < @answers.size })
+    and (@phases.size == phases.size or phases[@phases.size].last + 1 >= @answers.size)
+}
+
 // The list begins with what has been added.
 pub spec fn History.begins(self, items: [Item<V>], gaps: [G]) -> Bool {
   @items.size <= items.size
@@ -125,6 +133,7 @@ pub spec data Whole<V, G> {
   risen: List<V>,
   values: List<V>,
   causes: List<Size>,
+  phases: List<Phase>,
 }
 
 // This is rules.is_exact, for limits that are given what each gap brought.

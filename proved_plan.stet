@@ -73,7 +73,15 @@ fn compare<V: Level>(
       plan.agrees(items, profile)
     }
   } by {
-    whole = Whole { items, gaps, risen, values: profile.values, causes: profile.causes }
+    whole = Whole {
+      items,
+      gaps,
+      risen,
+      values: profile.values,
+      causes: profile.causes,
+      phases: profile.phases,
+    }
+
     stays_above(whole, lowest, rise_by_amount, fall_by_amount)
     prove plan.could_become(whole)
   }
@@ -165,7 +173,15 @@ fn compare_by<V: Keyed>(
       plan.agrees(items, profile)
     }
   } by {
-    whole = Whole { items, gaps, risen, values: profile.values, causes: profile.causes }
+    whole = Whole {
+      items,
+      gaps,
+      risen,
+      values: profile.values,
+      causes: profile.causes,
+      phases: profile.phases,
+    }
+
     stays_above(whole, lowest, rise_by_table, fall_by_table)
     prove plan.could_become(whole)
   }

@@ -79,6 +79,7 @@ internal spec fn Plan.could_become(self, whole: Whole<V, G>) -> Bool {
   @history.begins(whole.items, whole.gaps)
     and (not @is_finished or whole.items.size == @added)
     and whole.is_exact(@rise_to, @fall_from)
+    and rules.are_phases_of(whole.phases, whole.values, whole.causes)
     and plan_rules.keeps_promise(@lowest, whole.gaps, whole.values, @fall_from)
     and every value in whole.values { @lowest <= value }
 }
@@ -107,10 +108,36 @@ spec fn Plan.follows(self, whole: Whole<V, G>) -> Bool {
     }
 }
 
+// The first `closed` of the whole list's phases have ended before the item `at`, and the next is
+// open there.
+spec fn is_open_at<V: Ordered + Plain, G: Owned>(
+  open: phases.Open?,
+  closed: Int,
+  at: Int,
+  whole: Whole<V, G>,
+) -> Bool {
+  if open is some(current) {
+    0 <= closed < whole.phases.size
+      and current.phase.last == at
+      and current.is_start_of(whole.phases[closed], whole.causes)
+  } else {
+    closed == 0 and at == 0
+  }
+}
+
+spec fn Plan.follows_phases(self, whole: Whole<V, G>) -> Bool {
+  @history.has_phases(whole.phases, @is_finished)
+    and if @is_finished {
+      @open is none and @handed_out == @added
+    } else {
+      is_open_at(@open, @history.phases.size, @start(), whole)
+    }
+}
+
 // Whatever is added later, what has been handed out is what the whole list gives.
 internal spec fn Plan.is_right(self) -> Bool {
   @is_safe() and every whole: Whole<V, G> {
-    if @could_become(whole) { @follows(whole) }
+    if @could_become(whole) { @follows(whole) and @follows_phases(whole) }
   }
 }
 
@@ -153,4 +180,25 @@ internal spec fn Plan.could_be_given(self, items: [Item<V>], gaps: [G]) -> Bool 
 
 internal spec fn Plan.agrees(self, items: [Item<V>], profile: Profile<V>) -> Bool {
   @history.agrees(items, profile.values, profile.causes)
+    and @history.has_phases(profile.phases, @is_finished)
+}
+
+// These are the whole list's items from the window's start, and its phases have been followed that
+// far.
+spec fn Plan.can_close(self, entries: [Entry<V>], whole: Whole<V, G>) -> Bool {
+  rules.are_phases_of(whole.phases, whole.values, whole.causes)
+    and whole.causes.size == whole.values.size
+    and (every entry in entries { entry.value == entry.value })
+    and are_final(entries, 0, whole, @start())
+    and is_open_at(@open, @history.phases.size, @start(), whole)
+}
+
+// These phases are the next to be handed out, and end before this item of the window.
+spec fn Plan.has_closed(self, closed: [Phase], at: Int, whole: Whole<V, G>) -> Bool {
+  done = @history.phases.size
+  is_open_at(@open, done + closed.size, @start() + at, whole)
+    and done + closed.size <= whole.phases.size
+    and every i, phase in closed {
+      phase == whole.phases[done + i] and phase.last < @start() + at
+    }
 }
