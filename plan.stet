@@ -157,6 +157,14 @@ pub fn Plan.take_settled(edit self) -> Batch<V> fails PlanProblem {
   claim if succeeds { identical(@history, (old @history).handing_out(result)) }
   claim if (old self).is_safe() { @is_safe() }
   claim if (old self).is_right() { @is_right() }
+  claim if succeeds and (old self).is_right() { @has_none_settled() }
+  claim if fails problem {
+    if @is_safe() { @is_to_blame(problem) }
+  }
+
+  claim if fails :broken_promise(_) and @is_right() {
+    every whole: Whole<V, G> { not @could_become(whole) }
+  }
 
   @hand_out(@count_settled())
 }
@@ -168,6 +176,13 @@ pub fn Plan.finish(edit self) -> Batch<V> fails PlanProblem {
   claim if succeeds { @is_finished and @waiting() == 0 }
   claim if (old self).is_safe() { @is_safe() }
   claim if (old self).is_right() { @is_right() }
+  claim if fails problem {
+    if @is_safe() { @is_to_blame(problem) }
+  }
+
+  claim if fails and @is_right() {
+    every whole: Whole<V, G> { not (@could_become(whole) and whole.items.size == @added) }
+  }
 
   spec history = @history
   var batch = @hand_out(@window.size)
@@ -188,12 +203,25 @@ fn Plan.count_settled(self) -> Size fails PlanProblem {
     }
   }
 
+  claim if succeeds { @could_all_change(max(result, @first_waiting())) }
+  claim if fails problem {
+    problem is :bad_fall(_) and if @is_safe() { @is_to_blame(problem) }
+  }
+
   var worst = @lowest
   for at in reverse @first_waiting()..@window.size {
     invariant if at == @window.size { identical(worst, @lowest) }
     invariant if @is_safe() { worst == worst and @lowest <= worst }
     invariant every whole: Whole<V, G> {
       if @is_anchored(0, whole) and at < @window.size { worst <= whole.values[@start() + at] }
+    }
+
+    invariant if @is_safe() and at < @window.size { worst <= @window[at].value }
+    invariant @could_all_change(at)
+    invariant every whole: Whole<V, G> {
+      if @is_anchored(0, whole) and @has_worst_next(whole) and at < @window.size {
+        identical(worst, whole.values[@start() + at])
+      }
     }
 
     if at < @gaps.size { worst = @fall_across(at, worst) }
@@ -207,6 +235,10 @@ fn Plan.count_settled(self) -> Size fails PlanProblem {
 fn Plan.hand_out(edit self, count: Size) -> Batch<V> fails PlanProblem {
   require count <= @window.size
   claim if fails { identical(self, old self) }
+  claim if fails problem {
+    if @is_safe() { @is_to_blame(problem) }
+  }
+
   claim if succeeds { identical(@history, (old @history).handing_out(result)) }
   claim if succeeds {
     @handed_out == max(old @handed_out, (old self).start() + count)
@@ -255,6 +287,10 @@ fn Plan.lowered(self, count: Size) -> List<Entry<V>> fails PlanProblem {
   require count <= @window.size
   claim if succeeds { result.size == count }
   claim if succeeds { @is_lowered_from(0, result) }
+  claim if fails problem {
+    if @is_safe() { @is_to_blame(problem) }
+  }
+
   claim every whole: Whole<V, G> {
     if @is_anchored(count, whole) { succeeds and are_final(result, 0, whole, @start()) }
   }
@@ -262,6 +298,10 @@ fn Plan.lowered(self, count: Size) -> List<Entry<V>> fails PlanProblem {
   var entries = copy @window[..count]
   for at in reverse 0..count - 1 {
     invariant @is_lowered_from(at, entries)
+    invariant if @is_safe() {
+      every entry in entries { @lowest <= entry.value }
+    }
+
     invariant every whole: Whole<V, G> {
       if @is_anchored(count, whole) { are_final(entries, max(at, 0), whole, @start()) }
     }
@@ -279,6 +319,9 @@ fn Plan.lowered(self, count: Size) -> List<Entry<V>> fails PlanProblem {
 // The most that the value may be before one of the window's gaps, given the value after it.
 fn Plan.fall_across(self, at: Size, after: V) -> V fails PlanProblem {
   require at < @gaps.size
+  claim if fails problem {
+    if @is_safe() and @lowest <= after <= @window[at + 1].value { @is_to_blame(problem) }
+  }
 
   reach = @fall_from(@gaps[at], after)
   if not can_hold(after, reach) { fail :bad_fall(@start() + at) }

@@ -36,6 +36,8 @@ fn compare<V: Level>(
   items: [Item<V>],
   gaps: [Amounts<V>],
 ) -> Trial<V, Amounts<V>> {
+  claim never panics
+  claim terminates
   claim fails == (lowest != lowest)
   claim if succeeds { result.plan.is_safe() }
   claim if succeeds
@@ -138,6 +140,8 @@ fn compare_by<V: Keyed>(
   items: [Item<V>],
   gaps: [Limits<V>],
 ) -> Trial<V, Limits<V>> {
+  claim never panics
+  claim terminates
   claim fails == (lowest != lowest)
   claim if succeeds { result.plan.is_safe() }
   claim if succeeds

@@ -202,3 +202,44 @@ spec fn Plan.has_closed(self, closed: [Phase], at: Int, whole: Whole<V, G>) -> B
       phase == whole.phases[done + i] and phase.last < @start() + at
     }
 }
+
+// The whole list goes on with the lowest ceiling, after a gap that allows no fall to it.
+spec fn Plan.has_worst_next(self, whole: Whole<V, G>) -> Bool {
+  0 < @added < whole.items.size
+    and @added <= whole.gaps.size
+    and identical(whole.items[@added].ceiling, @lowest)
+    and identical(@fall_from(whole.gaps[@added - 1], @lowest), @lowest)
+}
+
+// If that happened, each of the window's items from `first` on would have a cause that's yet to
+// come.
+spec fn Plan.could_all_change(self, first: Size) -> Bool {
+  every whole: Whole<V, G> {
+    if @is_anchored(0, whole) and @has_worst_next(whole) {
+      every at in @start() + first..@added { at < whole.causes.size and whole.causes[at] >= @added }
+    }
+  }
+}
+
+// No item that waits is settled, since a later item could still become its cause.
+spec fn Plan.has_none_settled(self) -> Bool {
+  every whole: Whole<V, G> {
+    if @could_become(whole) and @has_worst_next(whole) {
+      every at in @handed_out..@added { at < whole.causes.size and whole.causes[at] >= @added }
+    }
+  }
+}
+
+// A take or a finish names a gap whose limit is bad at a value that it may be asked about, or else
+// the gap after the last item that was handed out.
+spec fn Plan.is_to_blame(self, problem: PlanProblem) -> Bool {
+  History { items, gaps, .. } = @history
+  match problem {
+    :bad_fall(gap) => gap < gaps.size and gap + 1 < items.size and any value: V {
+      @lowest <= value <= items[gap + 1].ceiling
+        and not plan_rules.lets_hold(value, @fall_from(gaps[gap], value))
+    }
+    :broken_promise(gap) => gap == @handed_out - 1
+    else => false
+  }
+}
