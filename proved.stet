@@ -3,8 +3,11 @@
 // values, and so there's a table that answers as any function would.
 //
 // The package's claims only cover calls that return, so each of these claims that they all do.
+part proved_plan
+
 import ./level { Level }
-import ./lookahead { Item, Profile }
+import ./lookahead { Amounts, Item, Plan, Profile }
+import ./plan_rules { Whole, keeps_promise }
 import ./rules { is_no_higher, is_under_ceilings, meets_floor, obeys_amounts }
 
 pub fn ints_by(

@@ -1,9 +1,6 @@
-// Like proved.stet, this is only here for its proofs. It has a running plan proved for each type of
-// value, with any amounts, and with tables that stand in for the caller's functions.
-import ./level { Level }
-import ./lookahead { Amounts, Item, Plan, Profile }
-import ./plan_rules { Whole, keeps_promise }
-import ./rules
+// Compares a running plan with the call for a whole list, for each type of value, with any amounts,
+// and with tables that stand in for the caller's functions.
+part of proved
 
 pub type Call<V, G> = add(Item<V>, G?) | take_settled | finish
 
@@ -203,26 +200,31 @@ fn fall_at<V: Keyed>(gaps: [Limits<V>], gap: Size, after: V) -> V {
 
 pub data Case<V, G> { lowest: V, calls: List<Call<V, G>>, items: List<Item<V>>, gaps: List<G> }
 
-pub fn ints(it: Case<Int, Amounts<Int>>) { _ = compare(it.lowest, it.calls, it.items, it.gaps) }
-pub fn floats(it: Case<F64, Amounts<F64>>) { _ = compare(it.lowest, it.calls, it.items, it.gaps) }
-
-pub fn narrow_floats(it: Case<F32, Amounts<F32>>) {
+pub fn live_ints(it: Case<Int, Amounts<Int>>) {
   _ = compare(it.lowest, it.calls, it.items, it.gaps)
 }
 
-pub fn ints_by(it: Case<Int, Limits<Int>>) {
+pub fn live_floats(it: Case<F64, Amounts<F64>>) {
+  _ = compare(it.lowest, it.calls, it.items, it.gaps)
+}
+
+pub fn live_narrow_floats(it: Case<F32, Amounts<F32>>) {
+  _ = compare(it.lowest, it.calls, it.items, it.gaps)
+}
+
+pub fn live_ints_by(it: Case<Int, Limits<Int>>) {
   _ = compare_by(it.lowest, it.calls, it.items, it.gaps)
 }
 
-pub fn floats_by(it: Case<F64, Limits<F64>>) {
+pub fn live_floats_by(it: Case<F64, Limits<F64>>) {
   _ = compare_by(it.lowest, it.calls, it.items, it.gaps)
 }
 
-pub fn narrow_floats_by(it: Case<F32, Limits<F32>>) {
+pub fn live_narrow_floats_by(it: Case<F32, Limits<F32>>) {
   _ = compare_by(it.lowest, it.calls, it.items, it.gaps)
 }
 
-pub fn pairs_by(it: Case<Pair, Limits<Pair>>) {
+pub fn live_pairs_by(it: Case<Pair, Limits<Pair>>) {
   _ = compare_by(it.lowest, it.calls, it.items, it.gaps)
 }
 
