@@ -167,8 +167,15 @@ These are proved for lists of Int, F64 and F32, of any length, with any limits (
 - The phases cover every gap once, in order, and each is as long as it can be. Every step goes the way that its phase says, and a phase's cause holds down the lower end of each of its steps, or in a hold, is the item described above.
 - Each call ends, and never panics, as long as that's true of your functions and there's enough memory.
 
+These are proved for a running plan of the same types, after any calls in any order (plan_rules.stet and proved_plan.stet).
+- Items are handed out once each and in order, and the finish leaves none. No value is above its ceiling or under its floor, and no step breaks a limit, even between two takes. None of that rests on your promise.
+- Whatever is added later, the values, causes and phases are those that `highest` or `highest_by` gives for the whole list without its floors, if that call succeeds. An item is a conflict just if that value is under its floor, and the conflict has the same details. Each phase comes with the first item beyond its last, or at the finish.
+- A take leaves no settled item waiting. If the lowest ceiling came next, after a gap that allows no fall, the cause of each would be an item that's yet to come.
+- An add is refused just when the table above says so. A take or the finish only fails with `:bad_fall` for a bad answer at a value that it may ask about, or with `:broken_promise`, which can't happen if you keep your promise and the whole list would be accepted. A call that fails changes nothing.
+- Each call ends, and never panics, on the same terms as above, for up to 2^48 calls.
+
 The proofs stop at these points.
-- For `highest_by`, the second and third, and that a reported floor can't be met, rest on your promise above. Nothing checks that promise, even at run time.
+- For `highest_by`, the second and third, and that a reported floor can't be met, rest on your promise above. Nothing checks that promise, even at run time. For `start_plan_by`, the second and third in the plan's list rest on it too.
 - A float's step is measured by the rounded `value + amount`, so it can pass the amount by a rounding error, which at worst doubles it. A sum that overflows is infinity. An Int's is exact.
 - "Any limits" means tables that could hold any answers, which stand in for your functions. Whether your formula is right is up to you.
 
@@ -178,4 +185,6 @@ The tests compare the package with a search through every profile of short lists
 - The messages.
 - That your functions are asked about no other gap or value.
 - That the time stays in proportion to the list's length. test/importer.sh adds the package to a fresh program, and fails if lists of ten million items take minutes.
-- A running plan, which is compared with the whole list after every take.
+- A running plan's time. The same script runs a hundred million items through one, and lets ten million wait at once.
+
+A plan is also compared with the whole list after every take, and test/readme.sh runs this page's programs. Its memory was only measured by hand: a hundred million items took the same 14 MB as a million.

@@ -74,6 +74,8 @@ pub type Plan<V: Ordered + Plain, G: Owned> {
   handed_out: Size = 0,
   open: phases.Open? = none,  // The phase that ends at the last item handed out.
   is_finished: Bool = false,
+
+  // This is only for the claims, whose terms are in proofs/plan_proof.stet. It takes no memory.
   history: ProofOnly<History<V, G>> = proof_only(History {}),
 }
   where gaps.size == max(window.size - 1, 0),
@@ -85,6 +87,9 @@ fn Plan.start(self) -> Size { max(@handed_out - 1, 0) }
 
 // Where the waiting items begin in the window.
 fn Plan.first_waiting(self) -> Size { min(@handed_out, 1) }
+
+// The claims on starting are in proved_plan.stet. Here they couldn't be proved in a program that
+// never starts a plan, since proofs can't read a stored function that only unused code makes.
 
 // Starts a plan for Ints, F64s or F32s, whose gaps each bring two fixed amounts. No item may have a
 // ceiling under `lowest`.
@@ -117,7 +122,11 @@ fn find_bad_amount<V: Level>(gap: Size, amounts: Amounts<V>) -> PlanProblem? {
 fn find_no_fault<G: Owned>(_gap: Size, _brought: G) -> PlanProblem? { none }
 
 // The number of items that have been added, and not yet handed out.
-pub fn Plan.waiting(self) -> Size { @added - @handed_out }
+pub fn Plan.waiting(self) -> Size {
+  claim if @is_safe() { result == @history.items.size - @history.answers.size }
+
+  @added - @handed_out
+}
 
 // Adds the next item, and the gap before it. The first item has no such gap, so there it's ignored.
 pub fn Plan.add(edit self, item: Item<V>, take gap: G? = none) fails PlanProblem {

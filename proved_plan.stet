@@ -43,6 +43,20 @@ fn compare<V: Level>(
     result.plan.agrees(items, profile)
   }
 
+  // A gap is refused just if an amount is negative or NaN.
+  claim if succeeds {
+    every gap: Size {
+      every amounts: Amounts<V> {
+        match result.plan.fault_in(gap, amounts) {
+          none => amounts.rise >= 0 and amounts.fall >= 0
+          some(:bad_rise(at)) => at == gap and not (amounts.rise >= 0)
+          some(:bad_fall(at)) => at == gap and not (amounts.fall >= 0)
+          else => false
+        }
+      }
+    }
+  }
+
   var plan = lookahead.start_plan(lowest)
   make_calls(edit plan, calls)
   bare = without_floors(items)
@@ -146,6 +160,12 @@ fn compare_by<V: Keyed>(
       and result.plan.could_be_given(items, gaps) {
     if keeps_promise(lowest, gaps, profile.values, fall_by_table) {
       result.plan.agrees(items, profile)
+    }
+  }
+
+  claim if succeeds {
+    every gap: Size {
+      every limits: Limits<V> { result.plan.fault_in(gap, limits) is none }
     }
   }
 

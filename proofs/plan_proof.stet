@@ -169,6 +169,11 @@ internal spec fn Plan.is_set_up_like(self, other: Plan<V, G>) -> Bool {
   identical(@lowest, other.lowest)
     and identical(@rise_to, other.rise_to)
     and identical(@fall_from, other.fall_from)
+    and identical(@find_fault, other.find_fault)
+}
+
+internal spec fn Plan.fault_in(self, gap: Size, brought: G) -> PlanProblem? {
+  @find_fault(gap, brought)
 }
 
 // The plan could go on to be given this list, or has been given all of it and finished.
