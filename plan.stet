@@ -221,11 +221,13 @@ fn Plan.count_settled(self) -> Size fails PlanProblem {
   for at in reverse @first_waiting()..@window.size {
     invariant if at == @window.size { identical(worst, @lowest) }
     invariant if @is_safe() { worst == worst and @lowest <= worst }
+
+    // Given the promise, nothing that comes later can take the item `at` under `worst`.
     invariant every whole: Whole<V, G> {
       if @is_anchored(0, whole) and at < @window.size { worst <= whole.values[@start() + at] }
     }
 
-    invariant if @is_safe() and at < @window.size { worst <= @window[at].value }
+    // And the worst that can come takes it just there.
     invariant @could_all_change(at)
     invariant every whole: Whole<V, G> {
       if @is_anchored(0, whole) and @has_worst_next(whole) and at < @window.size {

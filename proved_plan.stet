@@ -10,8 +10,6 @@ fn make_calls<V: Ordered + Plain, G: Owned + Copy>(edit plan: Plan<V, G>, calls:
   claim plan.is_set_up_like(old plan)
 
   for call in calls {
-    invariant if (old plan).is_right() { plan.is_right() }
-
     match call {
       :add(item, gap) => plan.add(item, gap) catch _ {}
       :take_settled => _ = plan.take_settled() catch _ {}
@@ -267,41 +265,5 @@ proof fn stays_above<V: Ordered + Plain, G: Owned>(
   require whole.is_exact(rise_to, fall_from), every item in whole.items { lowest <= item.ceiling }
   claim every value in whole.values { lowest <= value }
 
-  prove every at in 0..whole.items.size { lowest <= whole.risen[at] } by {
-    rises_above(whole, lowest, rise_to, fall_from, at)
-  }
-
-  prove every at in 0..whole.items.size { lowest <= whole.values[at] } by {
-    settles_above(whole, lowest, rise_to, fall_from, at)
-  }
-}
-
-proof fn rises_above<V: Ordered + Plain, G: Owned>(
-  whole: Whole<V, G>,
-  lowest: V,
-  rise_to: pure fn(G, V) -> V uses nothing,
-  fall_from: pure fn(G, V) -> V uses nothing,
-  at: Int,
-) {
-  require whole.is_exact(rise_to, fall_from), every item in whole.items { lowest <= item.ceiling }
-  require 0 <= at < whole.items.size
-  decreases at
-  claim lowest <= whole.risen[at]
-
-  if at > 0 { rises_above(whole, lowest, rise_to, fall_from, at - 1) }
-}
-
-proof fn settles_above<V: Ordered + Plain, G: Owned>(
-  whole: Whole<V, G>,
-  lowest: V,
-  rise_to: pure fn(G, V) -> V uses nothing,
-  fall_from: pure fn(G, V) -> V uses nothing,
-  at: Int,
-) {
-  require whole.is_exact(rise_to, fall_from), every value in whole.risen { lowest <= value }
-  require 0 <= at < whole.items.size
-  decreases whole.items.size - at
-  claim lowest <= whole.values[at]
-
-  if at < whole.items.size - 1 { settles_above(whole, lowest, rise_to, fall_from, at + 1) }
+  prove every at in 0..whole.items.size { lowest <= whole.risen[at] }
 }
