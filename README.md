@@ -107,8 +107,8 @@ falling from 2 to 4
 
 | Call | What it does |
 |-|-|
-| `start_plan(lowest)` | Starts a plan of Int, F64 or F32. Each gap brings its `Amounts { rise, fall }`, which work as they do for `highest`. |
-| `start_plan_by(lowest, rise_to, fall_from)` | Starts a plan of any type that `highest_by` takes. Each gap brings whatever your functions need, and they're given that in place of its number. |
+| `start_plan(lowest)` | Starts a `Plan<V, Amounts<V>>`, where V is Int, F64 or F32. Each gap brings its `Amounts { rise, fall }`, which work as they do for `highest`. |
+| `start_plan_by(lowest, rise_to, fall_from)` | Starts a `Plan<V, G>`, for any V that `highest_by` takes. Each gap brings a G, which is whatever your functions need, and they're given that in place of its number. |
 | `plan.add(item, gap)` | Adds an item, and the gap **before** it. The first item needs none, and one that it brings is ignored. Items and gaps are numbered from the plan's start. |
 | `plan.take_settled()` | Hands out the items whose value and cause no later item could change, each once and in order. A phase comes whole, along with the first item beyond its last. |
 | `plan.waiting()` | Counts the items that haven't been handed out. |
@@ -153,7 +153,7 @@ A call that fails leaves the plan as it was, so a refused item uses up no number
 | `:broken_promise(gap)` | The value before this gap was handed out, and can't fall in time after all. `fall_from` gave less for a higher value, there or at a later gap. |
 | `:finished` | An item was added after the finish. |
 
-Adding takes constant time on average. A take's time, and the plan's memory, go with the number of items waiting, so if many wait, take once for each block and not for each item. Ten million items in blocks of 256 take about 0.25 s (bench/main.stet).
+Adding takes constant time on average. A take's time, and the plan's memory, go with the number of items waiting, so if many wait, take once for each block and not for each item. Ten million items in blocks of 256 take about 0.2 s (bench/main.stet).
 
 ## What's proved
 These are proved for lists of Int, F64 and F32, of any length, with any limits (rules.stet and proved.stet). For `highest_by` they're also proved for pairs of an Int and an F64.

@@ -1,6 +1,5 @@
 // Compares a running plan with the call that's given the whole list, after every take. What's
 // settled is decided from the ticket's words, by trying each item that could come next.
-import arrays
 import lookahead { Amounts, Answer, Batch, Conflict, Item, Plan, Profile, Settled }
 import random
 
@@ -97,6 +96,8 @@ test "a take hands out just what's settled, and it's what the whole list gives" 
   expect_whole(course, course.map(stage => stage.ceiling).min() else 5)
 }
 
+fn draw_moves(draw: fn() -> Move) -> [Move; 6] { [draw(), draw(), draw(), draw(), draw(), draw()] }
+
 // Mostly high ceilings and small moves, so that items wait and phases run on.
 fn draw_course(seed: u32, size: Int) -> List<Stage> {
   var rng = random.new(seed)
@@ -104,8 +105,8 @@ fn draw_course(seed: u32, size: Int) -> List<Stage> {
     ceiling: if rng.below(4) == 0 { rng.below(6) } else { 4 + rng.below(2) },
     floor: if rng.below(3) == 0 { rng.below(6) } else { none },
     gap: Gap {
-      rise: arrays.map([0; 6], _ => Move(rng.below(2))),
-      fall: arrays.map([0; 6], _ => Move(rng.below(4) * rng.below(2))),
+      rise: draw_moves(() => rng.below(2)),
+      fall: draw_moves(() => rng.below(4) * rng.below(2)),
     },
     is_taken: rng.below(3) > 0,
   })
