@@ -49,11 +49,36 @@ PlanProblem is Shown {
   }
 }
 
+// Why a new ceiling was refused. These aren't more cases of PlanProblem, for the same reason.
+pub type LowerProblem =
+  | not_added(Int)
+  | handed_out(Size)
+  // This item's new ceiling is NaN, or under the lowest that was declared.
+  | not_a_number(Size)
+  | under_lowest(Size)
+  // This gap's limit is NaN, or wouldn't even let the value stay as it is.
+  | bad_rise(Size)
+  | finished
+
+LowerProblem is Shown {
+  fn text(self) -> Text {
+    match self {
+      :not_added(item) => "item {item} hasn't been added"
+      :handed_out(item) => "item {item} has already been handed out"
+      :not_a_number(item) => "the new ceiling for item {item} isn't a number"
+      :under_lowest(item) => "the new ceiling for item {item} is under the lowest that was declared"
+      :bad_rise(gap) => "{PlanProblem.bad_rise(gap)}"
+      :finished => "the plan has finished, so no ceiling can be lowered"
+    }
+  }
+}
+
 // An item's value as far as it's known, and the item that holds it down.
 type Entry<V> {
   value: V,
   cause: Size,
   cause_ceiling: V,  // A conflict quotes this, and the cause may be long gone by then.
+  ceiling: V,
   floor: V?,
 }
 
@@ -143,21 +168,33 @@ pub fn Plan.add(edit self, item: Item<V>, take gap: G? = none) fails PlanProblem
   if has_nan(item) { fail :not_a_number(number) }
   if item.ceiling < @lowest { fail :under_lowest(number) }
 
-  Item { ceiling, floor } = item
-  var entry = Entry { value: ceiling, cause: number, cause_ceiling: ceiling, floor }
+  var entry = at_ceiling(number, item.ceiling, item.floor)
   if @window.last() is some(before) {
     brought = take gap else fail :missing_gap(number - 1)
     if @find_fault(number - 1, brought) is some(problem) { fail problem }
 
     reach = @rise_to(brought, before.value)
     if not can_hold(before.value, reach) { fail :bad_rise(number - 1) }
-    if reach < ceiling { entry = Entry { ..before, value: reach, floor } }
+    if reach < entry.value { entry = entry.held_by(before, reach) }
     @gaps.push(brought)
   }
 
   @window.push(entry)
   @added += 1
   @history = proof_only(history)
+}
+
+// Lowers the ceiling of an item that's still waiting, as if it had been added with this one. A
+// ceiling that's no lower than the item's present one changes nothing.
+pub fn Plan.lower_ceiling(edit self, item: Int, ceiling: V) fails LowerProblem {
+  if @is_finished { fail :finished }
+  if item < 0 or item >= @added { fail :not_added(item) }
+  if item < @handed_out { fail :handed_out(item) }
+  if ceiling != ceiling { fail :not_a_number(item) }
+  if ceiling < @lowest { fail :under_lowest(item) }
+
+  at = item - @start()
+  if ceiling < @window[at].ceiling { @window = @swept_again(at, ceiling) }
 }
 
 // Hands out the items whose value and cause no later item could change.
@@ -199,6 +236,29 @@ pub fn Plan.finish(edit self) -> Batch<V> fails PlanProblem {
   @is_finished = true
   @history = proof_only(history.handing_out(batch))
   batch
+}
+
+// The window as the forward sweep would have left it, had the item at `first` come with this
+// ceiling. It's a copy, since a limit may give a bad answer partway.
+fn Plan.swept_again(self, first: Size, ceiling: V) -> List<Entry<V>> fails LowerProblem {
+  require first < @window.size
+
+  start = @start()
+  var entries = copy @window
+  entries[first].ceiling = ceiling
+  for at in first..entries.size {
+    var entry = at_ceiling(start + at, entries[at].ceiling, entries[at].floor)
+    if at > 0 {
+      before = entries[at - 1]
+      reach = @rise_to(@gaps[at - 1], before.value)
+      if not can_hold(before.value, reach) { fail :bad_rise(start + at - 1) }
+      if reach < entry.value { entry = entry.held_by(before, reach) }
+    }
+
+    entries[at] = entry
+  }
+
+  entries
 }
 
 // How many of the window's items are settled. The worst that can come is the lowest ceiling, after
@@ -320,7 +380,7 @@ fn Plan.lowered(self, count: Size) -> List<Entry<V>> fails PlanProblem {
     reach = @fall_across(at, entries[at + 1].value)
     if reach < entries[at].value {
       if at < @first_waiting() { fail :broken_promise(@start()) }
-      entries[at] = Entry { ..entries[at + 1], value: reach, floor: entries[at].floor }
+      entries[at] = entries[at].held_by(entries[at + 1], reach)
     }
   }
 
@@ -365,6 +425,15 @@ fn Plan.close_phases(edit self, entries: [Entry<V>]) -> List<Phase> {
   }
 
   closed
+}
+
+fn at_ceiling<V: Plain>(item: Size, ceiling: V, floor: V?) -> Entry<V> {
+  Entry { value: ceiling, cause: item, cause_ceiling: ceiling, ceiling, floor }
+}
+
+// The same item, held down to `reach` by whatever holds its neighbor down.
+fn Entry.held_by<V: Plain>(self, neighbor: Entry<V>, reach: V) -> Entry<V> {
+  Entry { ..self, value: reach, cause: neighbor.cause, cause_ceiling: neighbor.cause_ceiling }
 }
 
 fn Entry.answer<V: Ordered + Plain>(self, item: Size) -> Answer<V> {

@@ -63,8 +63,9 @@ spec fn Plan.is_lowered_from(self, first: Int, entries: [Entry<V>]) -> Bool {
       reach = @fall_from(@gaps[at], next.value)
       plan_rules.lets_hold(next.value, reach)
         and if reach < @window[at].value {
+          Entry { ceiling, floor, .. } = @window[at]
           at >= @first_waiting()
-            and identical(entry, Entry { ..next, value: reach, floor: @window[at].floor })
+            and identical(entry, Entry { ..next, value: reach, ceiling, floor })
         } else {
           identical(entry, @window[at])
         }

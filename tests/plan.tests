@@ -2,7 +2,7 @@
 import lookahead { Amounts, Batch, Item, Plan }
 
 // An item is written as number: value (cause).
-fn told<V: Shown + Plain>(batch: Batch<V>) -> Text {
+pub fn told<V: Shown + Plain>(batch: Batch<V>) -> Text {
   answers = batch.answers.map(answer => match answer {
     :settled(settled) => "{settled.item}: {settled.value} ({settled.cause})"
     :conflict(conflict) => "{conflict}"
@@ -90,7 +90,7 @@ test "a level in decibels goes on after items are refused" {
   expect told(plan.finish()) == "falling 0-2 by 2"
 }
 
-fn faster(distance: F64, speed: F64) -> F64 { (speed * speed + distance).sqrt() }
+pub fn faster(distance: F64, speed: F64) -> F64 { (speed * speed + distance).sqrt() }
 
 test "each gap brings the distance that a speed's limits need" {
   var plan = lookahead.start_plan_by(0.0, faster, faster)

@@ -1,0 +1,121 @@
+// Worked examples of lowering a ceiling, and what's refused.
+import lookahead { Amounts, Item, LowerProblem, Plan }
+import ./plan { faster, told }
+
+// Every gap allows the same rise and fall, and the lowest ceiling is 0.
+fn plan_of(ceilings: [Int], rise: Int, fall: Int) -> Plan<Int, Amounts<Int>> {
+  var plan = lookahead.start_plan(0)
+  for ceiling in ceilings { plan.add(Item { ceiling }, Amounts { rise, fall }) }
+  plan
+}
+
+test "a lowered ceiling holds down the items on both sides, and can settle some" {
+  var plan = plan_of([9; 5], rise: 3, fall: 2)
+  expect told(plan.take_settled()) == ""
+  plan.lower_ceiling(2, 1)
+  expect plan.waiting() == 5
+  expect told(plan.take_settled()) == "0: 5 (2), 1: 3 (2), 2: 1 (2)"
+  expect told(plan.finish()) == "3: 4 (2), 4: 7 (2), falling 0-2 by 2, rising 2-4 by 2"
+}
+
+test "a lowered ceiling holds down an item that's added afterward" {
+  var plan = plan_of([6; 6], rise: 2, fall: 2)
+  expect told(plan.take_settled()) == "0: 6 (0), 1: 6 (1), 2: 6 (2)"
+  plan.lower_ceiling(5, 1)
+  expect told(plan.take_settled()) == ""
+  plan.add(Item { ceiling: 6 }, Amounts { rise: 2, fall: 2 })
+  expect told(plan.finish())
+    == "3: 5 (5), 4: 3 (5), 5: 1 (5), 6: 3 (5), holding 0-2 by 0, falling 2-5 by 5, rising 5-6 by 5"
+}
+
+test "a ceiling that comes down to its item's value becomes the cause" {
+  var plan = plan_of([0, 9, 9, 9], rise: 2, fall: 1)
+  plan.lower_ceiling(2, 4)
+  expect told(plan.finish())
+    == "0: 0 (0), 1: 2 (0), 2: 4 (2), 3: 6 (2), rising 0-2 by 0, rising 2-3 by 2"
+}
+
+test "a ceiling that stays above its item's value doesn't" {
+  var plan = plan_of([0, 9, 9, 9], rise: 2, fall: 1)
+  plan.lower_ceiling(2, 5)
+  expect told(plan.finish()) == "0: 0 (0), 1: 2 (0), 2: 4 (0), 3: 6 (0), rising 0-3 by 0"
+}
+
+test "a ceiling can be lowered again, and never goes up" {
+  var plan = plan_of([8; 3], rise: 1, fall: 1)
+  for ceiling in [5, 3, 7] { plan.lower_ceiling(1, ceiling) }
+  plan.lower_ceiling(0, 20)
+  expect told(plan.finish()) == "0: 4 (1), 1: 3 (1), 2: 4 (1), falling 0-1 by 1, rising 1-2 by 1"
+}
+
+test "a ceiling under a floor is accepted, and conflicts quote it" {
+  var plan = lookahead.start_plan(0)
+  for floor in [6, 4, 5] {
+    plan.add(Item { ceiling: 9, floor }, Amounts { rise: 3, fall: 2 })
+  }
+
+  plan.lower_ceiling(1, 2)
+  expect told(plan.finish())
+    == "item 0 has a floor of 6, but the ceiling of 2 at item 1 holds it to 4, "
+      + "item 1 has a floor of 4, but the ceiling of 2 at item 1 holds it to 2, "
+      + "2: 5 (1), falling 0-1 by 1, rising 1-2 by 1"
+}
+
+test "a refusal names the item, or says that the plan has finished" {
+  var plan = lookahead.start_plan(-12.0)
+  expect plan.lower_ceiling(0, -1.0) fails :not_added(0)
+  for _ in 0..3 {
+    plan.add(Item { ceiling: 0.0 }, Amounts { rise: 1.0, fall: 6.0 })
+  }
+
+  expect told(plan.take_settled()) == "0: 0 (0)"
+
+  expect plan.lower_ceiling(0, -1.0) fails :handed_out(0)
+  expect plan.lower_ceiling(0, 1.0) fails :handed_out(0)
+  expect plan.lower_ceiling(3, -1.0) fails :not_added(3)
+  expect plan.lower_ceiling(-1, -1.0) fails :not_added(-1)
+  expect plan.lower_ceiling(2, F64.nan()) fails :not_a_number(2)
+  expect plan.lower_ceiling(2, -13.0) fails :under_lowest(2)
+  expect told(plan.finish()) == "1: 0 (1), 2: 0 (2), holding 0-2 by 0"
+  expect plan.lower_ceiling(2, -1.0) fails :finished
+}
+
+test "a speed's ceiling can be lowered to a stop" {
+  var plan = lookahead.start_plan_by(0.0, faster, faster)
+  plan.add(Item { ceiling: 6.0 })
+  for distance in [16.0, 9.0, 16.0] { plan.add(Item { ceiling: 6.0 }, distance) }
+  plan.lower_ceiling(2, 0.0)
+  expect told(plan.take_settled()) == "0: 5 (2), 1: 3 (2), 2: 0 (2)"
+  expect told(plan.finish()) == "3: 4 (2), falling 0-2 by 2, rising 2-3 by 2"
+}
+
+// Each gap brings the one value that this gives a bad answer for.
+fn bad_at(bad: Int, value: Int) -> Int {
+  if value == bad { value - 1 } else { value + 1 }
+}
+
+fn by_one(_bad: Int, value: Int) -> Int { value + 1 }
+
+test "a bad answer from rise_to partway along leaves every item as it was" {
+  var plan = lookahead.start_plan_by(0, bad_at, by_one)
+  for ceiling in [0, 0, 9, 9, 9] {
+    plan.add(Item { ceiling }, if ceiling == 0 { -1 } else { 9 })
+  }
+
+  expect told(plan.take_settled()) == "0: 0 (0), 1: 0 (1), 2: 1 (1), holding 0-1 by 0"
+
+  plan.add(Item { ceiling: 9 }, 1)
+  expect plan.lower_ceiling(3, 0) fails :bad_rise(4)
+  expect told(plan.finish()) == "3: 2 (1), 4: 3 (1), 5: 4 (1), rising 1-5 by 1"
+}
+
+fn sentence(problem: LowerProblem) -> Text { "{problem}" }
+
+test sentence {
+  :not_added(1)    => "item 1 hasn't been added"
+  :handed_out(2)   => "item 2 has already been handed out"
+  :not_a_number(3) => "the new ceiling for item 3 isn't a number"
+  :under_lowest(4) => "the new ceiling for item 4 is under the lowest that was declared"
+  :bad_rise(5)     => "the limit on rising across gap 5 is negative, or isn't a number"
+  :finished        => "the plan has finished, so no ceiling can be lowered"
+}
