@@ -56,8 +56,11 @@ pub type LowerProblem =
   // This item's new ceiling is NaN, or under the lowest that was declared.
   | not_a_number(Size)
   | under_lowest(Size)
+  // The last value that was handed out can't fall to this item's new ceiling in time.
+  | too_late(Size)
   // This gap's limit is NaN, or wouldn't even let the value stay as it is.
   | bad_rise(Size)
+  | bad_fall(Size)
   | finished
 
 LowerProblem is Shown {
@@ -67,7 +70,10 @@ LowerProblem is Shown {
       :handed_out(item) => "item {item} has already been handed out"
       :not_a_number(item) => "the new ceiling for item {item} isn't a number"
       :under_lowest(item) => "the new ceiling for item {item} is under the lowest that was declared"
+      :too_late(item) =>
+        "a value that was handed out can't fall to the new ceiling for item {item} in time"
       :bad_rise(gap) => "{PlanProblem.bad_rise(gap)}"
+      :bad_fall(gap) => "{PlanProblem.bad_fall(gap)}"
       :finished => "the plan has finished, so no ceiling can be lowered"
     }
   }
@@ -185,7 +191,8 @@ pub fn Plan.add(edit self, item: Item<V>, take gap: G? = none) fails PlanProblem
 }
 
 // Lowers the ceiling of an item that's still waiting, as if it had been added with this one. A
-// ceiling that's no lower than the item's present one changes nothing.
+// ceiling that's no lower than the item's present one changes nothing, and one that would
+// change a value that has been handed out is refused.
 pub fn Plan.lower_ceiling(edit self, item: Int, ceiling: V) fails LowerProblem {
   if @is_finished { fail :finished }
   if item < 0 or item >= @added { fail :not_added(item) }
@@ -194,7 +201,9 @@ pub fn Plan.lower_ceiling(edit self, item: Int, ceiling: V) fails LowerProblem {
   if ceiling < @lowest { fail :under_lowest(item) }
 
   at = item - @start()
-  if ceiling < @window[at].ceiling { @window = @swept_again(at, ceiling) }
+  if ceiling >= @window[at].ceiling { return }
+  if not @can_fall_to(at, ceiling) { fail :too_late(item) }
+  @window = @swept_again(at, ceiling)
 }
 
 // Hands out the items whose value and cause no later item could change.
@@ -236,6 +245,25 @@ pub fn Plan.finish(edit self) -> Batch<V> fails PlanProblem {
   @is_finished = true
   @history = proof_only(history.handing_out(batch))
   batch
+}
+
+// Whether the last value that was handed out can fall to this ceiling by the window's item `last`.
+// Settling it only left room to fall to the lowest ceiling by the end of the window.
+fn Plan.can_fall_to(self, last: Size, ceiling: V) -> Bool fails LowerProblem {
+  require @first_waiting() <= last < @window.size
+
+  if @handed_out == 0 { return true }
+  var most = ceiling
+  for at in reverse 0..last {
+    reach = @fall_from(@gaps[at], most)
+    if not can_hold(most, reach) { fail :bad_fall(@start() + at) }
+
+    // There was already room to fall to this item's ceiling, so the new one asks for no more.
+    if @window[at].ceiling <= reach { return true }
+    most = reach
+  }
+
+  @window[0].value <= most
 }
 
 // The window as the forward sweep would have left it, had the item at `first` come with this

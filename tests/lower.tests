@@ -89,6 +89,34 @@ test "a speed's ceiling can be lowered to a stop" {
   expect told(plan.finish()) == "3: 4 (2), falling 0-2 by 2, rising 2-3 by 2"
 }
 
+test "a ceiling is too late if a value that was handed out can't fall to it" {
+  var plan = plan_of([6; 6], rise: 2, fall: 2)
+  expect told(plan.take_settled()) == "0: 6 (0), 1: 6 (1), 2: 6 (2)"
+  expect plan.lower_ceiling(3, each(0..4)) fails :too_late(3)
+  expect plan.lower_ceiling(4, each(0..2)) fails :too_late(4)
+  expect told(plan.finish()) == "3: 6 (3), 4: 6 (4), 5: 6 (5), holding 0-5 by 0"
+}
+
+test "a ceiling that can only just be reached is in time" {
+  var plan = plan_of([6; 6], rise: 2, fall: 2)
+  _ = plan.take_settled()
+  plan.lower_ceiling(3, 4)
+  plan.lower_ceiling(4, 2)
+  plan.lower_ceiling(5, 0)
+  expect told(plan.finish())
+    == "3: 4 (3), 4: 2 (4), 5: 0 (5), holding 0-2 by 0, "
+      + "falling 2-3 by 3, falling 3-4 by 4, falling 4-5 by 5"
+}
+
+test "what has to fall is the value that was handed out, and not its ceiling" {
+  var plan = plan_of([0, 9, 9, 9], rise: 2, fall: 1)
+  expect told(plan.take_settled()) == "0: 0 (0), 1: 2 (0)"
+  expect plan.lower_ceiling(2, 0) fails :too_late(2)
+  plan.lower_ceiling(2, 1)
+  expect told(plan.finish())
+    == "2: 1 (2), 3: 3 (2), rising 0-1 by 0, falling 1-2 by 2, rising 2-3 by 2"
+}
+
 // Each gap brings the one value that this gives a bad answer for.
 fn bad_at(bad: Int, value: Int) -> Int {
   if value == bad { value - 1 } else { value + 1 }
@@ -109,6 +137,16 @@ test "a bad answer from rise_to partway along leaves every item as it was" {
   expect told(plan.finish()) == "3: 2 (1), 4: 3 (1), 5: 4 (1), rising 1-5 by 1"
 }
 
+test "so does a bad answer from fall_from" {
+  var plan = lookahead.start_plan_by(0, by_one, bad_at)
+  for ceiling in [0, 9, 9, 9, 9] { plan.add(Item { ceiling }, -1) }
+  expect told(plan.take_settled()) == "0: 0 (0), 1: 1 (0), 2: 2 (0)"
+
+  plan.add(Item { ceiling: 9 }, 1)
+  expect plan.lower_ceiling(5, 1) fails :bad_fall(4)
+  expect told(plan.finish()) == "3: 3 (0), 4: 4 (0), 5: 5 (0), rising 0-5 by 0"
+}
+
 fn sentence(problem: LowerProblem) -> Text { "{problem}" }
 
 test sentence {
@@ -117,5 +155,7 @@ test sentence {
   :not_a_number(3) => "the new ceiling for item 3 isn't a number"
   :under_lowest(4) => "the new ceiling for item 4 is under the lowest that was declared"
   :bad_rise(5)     => "the limit on rising across gap 5 is negative, or isn't a number"
+  :bad_fall(6)     => "the limit on falling across gap 6 is negative, or isn't a number"
+  :too_late(7)     => "a value that was handed out can't fall to the new ceiling for item 7 in time"
   :finished        => "the plan has finished, so no ceiling can be lowered"
 }
