@@ -114,6 +114,75 @@ fn draw_course(seed: u32, size: Int) -> List<Stage> {
 
 test "so it does on longer lists" (seed: u32) { expect_whole(draw_course(seed, 16), 0) }
 
+// A new ceiling for the item that's this far back from the last one added.
+data Change { back: Move, ceiling: Value }
+
+// Makes the change to the plan and to the course, unless it would alter what has been handed out.
+fn expect_change(
+  edit plan: Plan<Int, Gap>,
+  edit course: List<Stage>,
+  all: Batch<Int>,
+  change: Change,
+) {
+  item = course.size - 1 - change.back
+  if item < 0 {
+    expect plan.lower_ceiling(item, change.ceiling) fails :not_added(at) and at == item
+  } else if item < all.answers.size {
+    expect plan.lower_ceiling(item, change.ceiling) fails :handed_out(at) and at == item
+  } else {
+    var lowered = copy course
+    lowered[item].ceiling = min(course[item].ceiling, change.ceiling)
+    if all == due(lowered.map(stage => stage.item()), whole(lowered), all.answers.size) {
+      plan.lower_ceiling(item, change.ceiling)
+      course = lowered
+    } else {
+      expect plan.lower_ceiling(item, change.ceiling) fails :too_late(at) and at == item
+    }
+  }
+}
+
+// Each stage's changes come after its item is added, and before its take.
+fn expect_whole_as_lowered(stages: [(Stage, List<Change>)]) {
+  var plan = lookahead.start_plan_by(0, rise_to, fall_from), all = Batch<Int> {}
+  var course = List<Stage>()
+  for (stage, changes) in stages {
+    plan.add(stage.item(), stage.gap)
+    course.push(stage)
+    for change in changes {
+      expect_change(edit plan, edit course, all, change)
+      expect plan.waiting() == course.size - all.answers.size
+    }
+
+    if stage.is_taken {
+      collect(edit all, plan.take_settled())
+      for item in 0..course.size {
+        expect is_settled(course, 0, item) == (item < all.answers.size)
+      }
+    }
+  }
+
+  collect(edit all, plan.finish())
+  (items, profile) = (course.map(stage => stage.item()), whole(course))
+  expect all == Batch { ..due(items, profile, items.size), phases: profile.phases }
+}
+
+type ChangedCourse = List<(Stage, List<Change>)> where it.size <= 12
+
+test "a plan goes on as if each item had come with its lowered ceiling" (stages: ChangedCourse) {
+  expect_whole_as_lowered(stages)
+}
+
+fn draw_changed_course(seed: u32, size: Int) -> List<(Stage, List<Change>)> {
+  var rng = random.new(Int(seed) + 1)
+  draw_course(seed, size).map(stage => {
+    (stage, List.filled_by(rng.below(3), _ => Change { back: rng.below(4), ceiling: rng.below(6) }))
+  })
+}
+
+test "so it does where many items wait" (seed: u32) {
+  expect_whole_as_lowered(draw_changed_course(seed, 16))
+}
+
 // These break the promise.
 fn uneven_rise(gap: Gap, before: Int) -> Int { before + gap.rise[before] }
 fn uneven_fall(gap: Gap, after: Int) -> Int { after + 2 * gap.fall[after] }
@@ -150,6 +219,46 @@ test "with a broken promise, a call may fail, but no step that's handed out brea
   }
 }
 
+test "nor does one after ceilings are lowered, and no item is above a ceiling that was accepted" (
+  seed: u32,
+) {
+  stages = draw_changed_course(seed, 30)
+  var plan = lookahead.start_plan_by(0, uneven_rise, uneven_fall)
+  var ceilings = List<Int>(), all = Batch<Int> {}
+  for at, (stage, changes) in stages {
+    plan.add(Item { ceiling: stage.ceiling }, stage.gap)
+    ceilings.push(stage.ceiling)
+    for change in changes {
+      item = at - change.back
+      plan.lower_ceiling(item, change.ceiling) catch problem {
+        expect item < all.answers.size or problem == :too_late(item)
+        continue
+      }
+
+      ceilings[item] = min(ceilings[item], change.ceiling)
+    }
+
+    batch = (if at == 29 { plan.finish() } else { plan.take_settled() }) catch problem {
+      expect problem == :broken_promise(all.answers.size - 1)
+      continue
+    }
+
+    collect(edit all, batch)
+  }
+
+  var before = 0
+  for at, answer in all.answers {
+    :settled(Settled { value, .. }) = answer else panic("no item has a floor")
+    expect value <= ceilings[at]
+    gap = stages[at].0.gap
+    if at > 0 {
+      expect value <= uneven_rise(gap, before) and before <= uneven_fall(gap, value)
+    }
+
+    before = value
+  }
+}
+
 // A gap that knows which values its limits may be asked about.
 data Fenced { gap: Gap, lowest: Int, before: Int, after: Int }
 
@@ -175,6 +284,25 @@ test "a limit is only asked about values from the lowest up to the item's ceilin
   }
 
   expect count + plan.finish().answers.size == course.size
+}
+
+test "that goes for lowering a ceiling too" (seed: u32) {
+  stages = draw_changed_course(seed, 30)
+  var plan = lookahead.start_plan_by(0, fenced_rise, fenced_fall), count = 0
+  for at, (stage, changes) in stages {
+    before = stages[max(at - 1, 0)].0.ceiling
+    plan.add(stage.item(), Fenced { gap: stage.gap, lowest: 0, before, after: stage.ceiling })
+    for change in changes {
+      item = at - change.back
+      if item >= count {
+        plan.lower_ceiling(item, change.ceiling) catch :too_late(_) {}
+      }
+    }
+
+    if stage.is_taken { count += plan.take_settled().answers.size }
+  }
+
+  expect count + plan.finish().answers.size == stages.size
 }
 
 // Takes after every `period` items. Each item's gap is the one before it.
@@ -218,6 +346,18 @@ test "floats of any size match the whole list" (stages: List<(Ceiling, Amount, A
     var plan = lookahead.start_plan(lowest)
     expect_profile(edit plan, items, gaps, 1, profile)
   }
+}
+
+test "floats of any size that are lowered from no ceiling match it too" (
+  stages: List<(Ceiling, Amount, Amount)>,
+) {
+  items = stages.map(stage => Item<F64> { ceiling: stage.0 })
+  gaps = stages.map(stage => Amounts<F64> { rise: stage.1, fall: stage.2 })
+  profile = lookahead.highest(items, gap => gaps[gap + 1].rise, gap => gaps[gap + 1].fall)
+  var plan = lookahead.start_plan(-F64.infinity())
+  for gap in gaps { plan.add(Item { ceiling: F64.infinity() }, gap) }
+  for at, item in reverse items { plan.lower_ceiling(at, item.ceiling) }
+  expect plan.finish() == Batch { ..due(items, profile, items.size), phases: profile.phases }
 }
 
 test "a sound that arrives in blocks has the levels of the whole sound" (seed: u32) {
