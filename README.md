@@ -110,6 +110,7 @@ falling from 2 to 4
 | `start_plan(lowest)` | Starts a `Plan<V, Amounts<V>>`, where V is Int, F64 or F32. Each gap brings its `Amounts { rise, fall }`, which work as they do for `highest`. |
 | `start_plan_by(lowest, rise_to, fall_from)` | Starts a `Plan<V, G>`, for any V that `highest_by` takes. Each gap brings a G, which is whatever your functions need, and they're given that in place of its number. |
 | `plan.add(item, gap)` | Adds an item, and the gap **before** it. The first item needs none, and one that it brings is ignored. Items and gaps are numbered from the plan's start. |
+| `plan.lower_ceiling(item, ceiling)` | [Lowers the ceiling](#lowering-a-ceiling) of an item that's still waiting. |
 | `plan.take_settled()` | Hands out the items whose value and cause no later item could change, each once and in order. A phase comes whole, along with the first item beyond its last. |
 | `plan.waiting()` | Counts the items that haven't been handed out. |
 | `plan.finish()` | Ends the list, and hands out all the items and phases that are left. |
@@ -142,18 +143,61 @@ fn main() {
 
 They may be asked, repeatedly, about any value from `lowest` up to the item's ceiling, and your promise has to hold for all of those. If you break it, a take or the finish may fail, but never hands out a step that breaks a limit.
 
-A call that fails leaves the plan as it was, so a refused item uses up no number, and a take that failed will fail again until something is added. It fails with a `PlanProblem`, which prints as a sentence.
+A call that fails leaves the plan as it was, so a refused item uses up no number, and a take that failed will fail again until something is added or lowered. Except for `lower_ceiling`, it fails with a `PlanProblem`, which prints as a sentence.
 
 | PlanProblem | When |
 |-|-|
 | `:lowest_not_a_number` | The lowest ceiling is NaN. |
 | `:not_a_number(item)`, `:under_lowest(item)` | A ceiling or a floor is NaN, or a ceiling is under the lowest. |
 | `:missing_gap(gap)` | An item after the first came without its gap. |
-| `:bad_rise(gap)`, `:bad_fall(gap)` | An amount is negative or NaN, or a function returned NaN or less than it was given. `fall_from` is only asked by a take or the finish. |
+| `:bad_rise(gap)`, `:bad_fall(gap)` | An amount is negative or NaN, or a function returned NaN or less than it was given. An add doesn't ask `fall_from`. |
 | `:broken_promise(gap)` | The value before this gap was handed out, and can't fall in time after all. `fall_from` gave less for a higher value, there or at a later gap. |
 | `:finished` | An item was added after the finish. |
 
 Adding takes constant time on average. A take's time, and the plan's memory, go with the number of items waiting, so if many wait, take once for each block and not for each item. Ten million items in blocks of 256 take about 0.2 s (bench/main.stet).
+
+### Lowering a ceiling
+A sensor may see a jam after its item has been queued. `plan.lower_ceiling(item, ceiling)` gives a waiting item a new ceiling, and the plan goes on as if it had been added with that one. It works for both kinds of limit, and hands out nothing itself.
+
+```stet
+import you/lookahead { Amounts, Item }
+
+fn main() {
+  var plan = lookahead.start_plan(lowest: 0)
+  for _ in 0..6 { plan.add(Item { ceiling: 6 }, Amounts { rise: 2, fall: 2 }) }
+  _ = plan.take_settled()  // Items 0, 1 and 2 go out at 6.
+
+  plan.lower_ceiling(5, 1)
+  plan.lower_ceiling(3, 1) catch problem { Console.print("{problem}") }
+
+  for answer in plan.finish().answers {
+    if answer is :settled(it) { Console.print("item {it.item} is {it.value}, for item {it.cause}") }
+  }
+}
+```
+
+```text
+a value that was handed out can't fall to the new ceiling for item 3 in time
+item 3 is 5, for item 5
+item 4 is 3, for item 5
+item 5 is 1, for item 5
+```
+
+A ceiling only goes down, so one that's no lower than the item's present ceiling is accepted and changes nothing. One that's under the item's floor is accepted too, and the item is later handed out as a conflict.
+
+**A new ceiling can come too late.** What has been handed out can't be changed, and it only left room to fall to `lowest` by the last item that had been added. Above, item 2 is out at 6, so item 3 can't go under 4. A lower ceiling is refused, and **the item keeps its old one**, so be ready to try a higher ceiling or a later item, or to stop some other way. The last item added can always go down to `lowest`, if it's still waiting. For more room at the others, take later.
+
+A refusal leaves the plan as it was. It's a `LowerProblem`, which prints as a sentence.
+
+| LowerProblem | When |
+|-|-|
+| `:finished` | The plan has finished. |
+| `:not_added(item)`, `:handed_out(item)` | The item isn't waiting. |
+| `:not_a_number(item)`, `:under_lowest(item)` | The new ceiling is NaN, or under the lowest. |
+| `:too_late(item)` | The last value that was handed out can't fall to the new ceiling by this item. |
+| `:bad_rise(gap)`, `:bad_fall(gap)` | A function returned NaN, or less than it was given. |
+
+The call's time goes with the number of items waiting.
 
 ## What's proved
 These are proved for lists of Int, F64 and F32, of any length, with any limits (rules.stet and proved.stet). For `highest_by` they're also proved for pairs of an Int and an F64.

@@ -83,6 +83,31 @@ fn long_wait() {
   Console.print("a long wait: {at_once} at once, and then {count} singly")
 }
 
+// Only a hundred items wait at each of these changes, however many have gone before.
+fn many_changes() {
+  var plan = lookahead.start_plan(0), count = 0
+  for at in 0..size {
+    plan.add(Item { ceiling: 100 }, by_ones)
+    if (at + 1) % 10 == 0 {
+      plan.lower_ceiling(at, 99)
+      count += plan.take_settled().answers.size
+    }
+  }
+
+  Console.print("many changes: {count} out, and {plan.waiting()} waiting")
+}
+
+// The first change sweeps over every item, and the other two look back over them all.
+fn long_change() {
+  var plan = lookahead.start_plan(0)
+  for _ in 0..=size { plan.add(Item { ceiling: size }, by_ones) }
+  out = plan.take_settled().answers.size
+  plan.lower_ceiling(1, size - 1)
+  plan.lower_ceiling(last, 0) catch problem { Console.print("a long change: {problem}") }
+  plan.lower_ceiling(size, 0)
+  Console.print("  {out} out, and then {plan.take_settled().answers.size}")
+}
+
 // A function can't fail with problems of two types, so each of these stops at its own.
 fn main() {
   ints() catch problem { panic("{problem}") }
@@ -92,4 +117,6 @@ fn main() {
   durations() catch problem { panic("{problem}") }
   long_run() catch problem { panic("{problem}") }
   long_wait() catch problem { panic("{problem}") }
+  many_changes() catch problem { panic("{problem}") }
+  long_change() catch problem { panic("{problem}") }
 }
