@@ -221,7 +221,28 @@ pub fn Plan.take_settled(edit self) -> Batch<V> fails PlanProblem {
     every whole: Whole<V, G> { not @could_become(whole) }
   }
 
-  @hand_out(@count_settled())
+  count = @count_settled()
+  prove every whole: Whole<V, G> {
+    if @is_right() and @could_become(whole) { @is_part_of(whole) }
+  } by {
+    prove @could_lower_to(whole)
+    follows_while_shared(self, @window.size, whole)
+  }
+
+  prove every whole: Whole<V, G> {
+    if @is_right() and @could_lower_to(whole) and @shares(count, whole) {
+      @follows(count, whole)
+        and if count > 0 and not @needs_lowering(@start() + count - 1, whole) {
+          @is_anchored(count, whole) and @follows_phases(whole)
+        }
+    }
+  } by {
+    follows_while_shared(self, count, whole)
+    cause_is_passed_back(whole, @start(), @start() + count - 1)
+    prove if count > 0 and not @needs_lowering(@start() + count - 1, whole) { @is_in_time(whole) }
+  }
+
+  @hand_out(count)
 }
 
 // Ends the list, and hands out all that's left.
@@ -237,6 +258,15 @@ pub fn Plan.finish(edit self) -> Batch<V> fails PlanProblem {
 
   claim if fails and @is_right() {
     every whole: Whole<V, G> { not (@could_become(whole) and whole.items.size == @added) }
+  }
+
+  prove every whole: Whole<V, G> {
+    if @is_right() and @could_become(whole) and whole.items.size == @added {
+      @is_anchored(@window.size, whole) and @follows_phases(whole)
+    }
+  } by {
+    prove @could_lower_to(whole) and @is_in_time(whole)
+    follows_while_shared(self, @window.size, whole)
   }
 
   spec history = @history
@@ -294,9 +324,11 @@ fn Plan.swept_again(self, first: Size, ceiling: V) -> List<Entry<V>> fails Lower
 // at the first that it doesn't lower. Nothing can get past that item to those before it.
 fn Plan.count_settled(self) -> Size fails PlanProblem {
   claim if succeeds { result <= @window.size }
-  claim if succeeds {
+  claim if succeeds and result > 0 and @is_safe() {
     every whole: Whole<V, G> {
-      if @is_anchored(0, whole) { @is_anchored(result, whole) }
+      if @could_lower_to(whole) and @follows(result, whole) {
+        is_anchor(whole, @start() + result - 1) or @needs_lowering(@start() + result - 1, whole)
+      }
     }
   }
 
@@ -310,15 +342,20 @@ fn Plan.count_settled(self) -> Size fails PlanProblem {
     invariant if at == @window.size { identical(worst, @lowest) }
     invariant if @is_safe() { worst == worst and @lowest <= worst }
 
-    // Given the promise, nothing that comes later can take the item `at` under `worst`.
+    // Given the promise, only lowering a ceiling can make a later item take the item `at` under
+    // `worst`.
     invariant every whole: Whole<V, G> {
-      if @is_anchored(0, whole) and at < @window.size { worst <= whole.values[@start() + at] }
+      if @is_safe() and @could_lower_to(whole) and at < @window.size {
+        whole.causes[@start() + at] < @start() + at
+          or @needs_lowering(@start() + at, whole)
+          or worst <= whole.values[@start() + at]
+      }
     }
 
     // And the worst that can come takes it just there.
     invariant @could_all_change(at)
     invariant every whole: Whole<V, G> {
-      if @is_anchored(0, whole) and @has_worst_next(whole) and at < @window.size {
+      if @is_part_of(whole) and @has_worst_next(whole) and at < @window.size {
         identical(worst, whole.values[@start() + at])
       }
     }
@@ -344,8 +381,15 @@ fn Plan.hand_out(edit self, count: Size) -> Batch<V> fails PlanProblem {
   }
 
   claim if (old self).is_safe() { @is_safe() }
+  claim if (old self).has_risen() { @has_risen() }
   claim every whole: Whole<V, G> {
-    if (old self).is_anchored(count, whole) { succeeds and @follows(whole) }
+    if (old self).follows(max(count, (old self).first_waiting()), whole) and succeeds {
+      @follows(@first_waiting(), whole)
+    }
+  }
+
+  claim every whole: Whole<V, G> {
+    if (old self).is_anchored(count, whole) { succeeds and @has_answered(whole) }
   }
 
   claim every whole: Whole<V, G> {

@@ -109,6 +109,25 @@ pub spec fn History.begins(self, items: [Item<V>], gaps: [G]) -> Bool {
     and every at, gap in @gaps { identical(gap, gaps[at]) }
 }
 
+// The same, except that the items that wait may have lower ceilings.
+pub spec fn History.begins_above<V: Ordered + Plain, G: Owned>(
+  self,
+  items: [Item<V>],
+  gaps: [G],
+) -> Bool {
+  @items.size <= items.size
+    and @gaps.size <= gaps.size
+    and gaps.size == max(items.size - 1, 0)
+    and (every at, item in @items {
+      if at < @answers.size {
+        identical(item, items[at])
+      } else {
+        items[at].ceiling <= item.ceiling
+      }
+    })
+    and every at, gap in @gaps { identical(gap, gaps[at]) }
+}
+
 // The caller's promise, as far as a plan needs it: no value from the lowest up to an item's own can
 // be fallen to from higher than that can.
 pub spec fn keeps_promise<V: Ordered + Plain, G: Owned>(

@@ -46,12 +46,38 @@ internal spec fn Plan.is_safe(self) -> Bool {
     and (every at, entry in @window {
       entry.value == entry.value
         and @lowest <= entry.value <= items[start + at].ceiling
+        and identical(entry.ceiling, items[start + at].ceiling)
         and identical(entry.floor, items[start + at].floor)
         and rules.is_number(items[start + at])
     })
     and every at, gap in @gaps {
       identical(gap, gaps[start + at]) and @window[at + 1].value <= @rise_to(gap, @window[at].value)
     }
+}
+
+// This entry is one step of the forward sweep from the one before.
+spec fn Plan.is_risen_at(self, at: Int, entries: [Entry<V>]) -> Bool {
+  if not (0 <= at < entries.size and at <= @gaps.size) { return false }
+  entry = entries[at]
+  is_at_ceiling = identical(entry.value, entry.ceiling)
+    and entry.cause == @start() + at
+    and identical(entry.cause_ceiling, entry.ceiling)
+  if at == 0 { return @handed_out > 0 or is_at_ceiling }
+
+  before = entries[at - 1]
+  reach = @rise_to(@gaps[at - 1], before.value)
+  plan_rules.lets_hold(before.value, reach)
+    and if reach < entry.ceiling {
+      identical(entry.value, reach)
+        and entry.cause == before.cause
+        and identical(entry.cause_ceiling, before.cause_ceiling)
+    } else {
+      is_at_ceiling
+    }
+}
+
+spec fn Plan.has_risen(self) -> Bool {
+  every at in 0..@window.size { @is_risen_at(at, @window) }
 }
 
 // What the backward sweep has made of the window's first items, once it has crossed the gaps from
@@ -75,14 +101,46 @@ spec fn Plan.is_lowered_from(self, first: Int, entries: [Entry<V>]) -> Bool {
   }
 }
 
-// The plan could go on to be given this whole list, and the caller keeps their promise in it.
-internal spec fn Plan.could_become(self, whole: Whole<V, G>) -> Bool {
-  @history.begins(whole.items, whole.gaps)
-    and (not @is_finished or whole.items.size == @added)
+// The values are those of this list under the plan's limits, and the caller keeps their promise in
+// it.
+spec fn Plan.suits(self, whole: Whole<V, G>) -> Bool {
+  (not @is_finished or whole.items.size == @added)
     and whole.is_exact(@rise_to, @fall_from)
     and rules.are_phases_of(whole.phases, whole.values, whole.causes)
     and plan_rules.keeps_promise(@lowest, whole.gaps, whole.values, @fall_from)
     and every value in whole.values { @lowest <= value }
+}
+
+// The plan could go on to be given this whole list.
+internal spec fn Plan.could_become(self, whole: Whole<V, G>) -> Bool {
+  @history.begins(whole.items, whole.gaps) and @suits(whole)
+}
+
+// Or it could be asked to lower some ceilings on the way.
+spec fn Plan.could_lower_to(self, whole: Whole<V, G>) -> Bool {
+  @history.begins_above(whole.items, whole.gaps) and @suits(whole)
+}
+
+// In the whole list, this item is held down by a ceiling that the plan would have to lower.
+spec fn Plan.needs_lowering(self, at: Int, whole: Whole<V, G>) -> Bool {
+  if not (0 <= at < whole.causes.size) { return false }
+  cause = whole.causes[at]
+  cause < @history.items.size
+    and cause < whole.items.size
+    and whole.items[cause].ceiling < @history.items[cause].ceiling
+}
+
+// None of the whole list's lower ceilings comes too late.
+spec fn Plan.is_in_time(self, whole: Whole<V, G>) -> Bool {
+  @handed_out == 0 or not @needs_lowering(@start(), whole)
+}
+
+// The window's first `count` items are the same in the whole list.
+spec fn Plan.shares(self, count: Int, whole: Whole<V, G>) -> Bool {
+  end = @start() + count
+  end <= @history.items.size
+    and end <= whole.items.size
+    and every at in 0..end { identical(@history.items[at], whole.items[at]) }
 }
 
 // No later item of the whole list lowers this one.
@@ -97,16 +155,19 @@ spec fn Entry.has_cause<V: Ordered + Plain, G: Owned>(self, whole: Whole<V, G>, 
     and identical(@cause_ceiling, whole.items[@cause].ceiling)
 }
 
-// The window is a part of the whole list's forward sweep, and starts at an item that stays there.
-spec fn Plan.follows(self, whole: Whole<V, G>) -> Bool {
+// The window's first `count` items are a part of the whole list's forward sweep.
+spec fn Plan.follows(self, count: Int, whole: Whole<V, G>) -> Bool {
   start = @start()
-  @added <= whole.risen.size
-    and @history.agrees(whole.items, whole.values, whole.causes)
-    and (@handed_out == 0 or is_anchor(whole, start))
-    and every at, entry in @window {
-      identical(entry.value, whole.risen[start + at])
-        and if is_anchor(whole, start + at) { entry.has_cause(whole, start + at) }
-    }
+  count <= @window.size and @added <= whole.risen.size and every at in 0..count {
+    identical(@window[at].value, whole.risen[start + at])
+      and if is_anchor(whole, start + at) { @window[at].has_cause(whole, start + at) }
+  }
+}
+
+// The answers so far are the whole list's, and no later item lowers the last of them.
+spec fn Plan.has_answered(self, whole: Whole<V, G>) -> Bool {
+  @history.agrees(whole.items, whole.values, whole.causes)
+    and (@handed_out == 0 or is_anchor(whole, @start()))
 }
 
 // The first `closed` of the whole list's phases have ended before the item `at`, and the next is
@@ -135,10 +196,14 @@ spec fn Plan.follows_phases(self, whole: Whole<V, G>) -> Bool {
     }
 }
 
-// Whatever is added later, what has been handed out is what the whole list gives.
+// Whatever is added later, or lowered in time, what has been handed out is what the whole list
+// gives.
 internal spec fn Plan.is_right(self) -> Bool {
-  @is_safe() and every whole: Whole<V, G> {
-    if @could_become(whole) { @follows(whole) and @follows_phases(whole) }
+  @is_safe() and @has_risen() and every whole: Whole<V, G> {
+    if @could_lower_to(whole) {
+      @follows(@first_waiting(), whole)
+        and if @is_in_time(whole) { @has_answered(whole) and @follows_phases(whole) }
+    }
   }
 }
 
@@ -161,9 +226,16 @@ spec fn are_final<V: Ordered + Plain, G: Owned>(
 // The whole list's backward sweep can start afresh from the last of the window's first items.
 spec fn Plan.is_anchored(self, count: Size, whole: Whole<V, G>) -> Bool {
   @is_safe()
-    and @could_become(whole)
-    and @follows(whole)
+    and @could_lower_to(whole)
+    and @shares(count, whole)
+    and @follows(max(count, @first_waiting()), whole)
+    and @has_answered(whole)
     and (count == 0 or is_anchor(whole, @start() + count - 1))
+}
+
+// The whole list needs no ceiling lowered, so all of the window is a part of its forward sweep.
+spec fn Plan.is_part_of(self, whole: Whole<V, G>) -> Bool {
+  @is_safe() and @could_become(whole) and @follows(@window.size, whole)
 }
 
 internal spec fn Plan.is_set_up_like(self, other: Plan<V, G>) -> Bool {
@@ -221,7 +293,7 @@ spec fn Plan.has_worst_next(self, whole: Whole<V, G>) -> Bool {
 // come.
 spec fn Plan.could_all_change(self, first: Size) -> Bool {
   every whole: Whole<V, G> {
-    if @is_anchored(0, whole) and @has_worst_next(whole) {
+    if @is_part_of(whole) and @has_worst_next(whole) {
       every at in @start() + first..@added { at < whole.causes.size and whole.causes[at] >= @added }
     }
   }
@@ -247,5 +319,72 @@ spec fn Plan.is_to_blame(self, problem: PlanProblem) -> Bool {
     }
     :broken_promise(gap) => gap == @handed_out - 1
     else => false
+  }
+}
+
+// An item's cause is also that of each item on the way ahead to it.
+proof fn cause_is_passed_back<V: Ordered + Plain, G: Owned>(
+  whole: Whole<V, G>,
+  first: Int,
+  at: Int,
+) {
+  claim if rules.are_passed_on(whole.items, whole.risen, whole.values, whole.causes)
+      and 0 <= first <= at < whole.causes.size
+      and at <= whole.causes[first] {
+    whole.causes[at] == whole.causes[first]
+  }
+
+  if 0 <= first < at { cause_is_passed_back(whole, first, at - 1) }
+}
+
+// The whole list's forward sweep crosses the same gaps as the window's, under the same first
+// `count` ceilings. The lemma below asks for just this, and not for is_right, since it's proved
+// even in a program that starts no plan. There a proof can't follow a stored function that's passed
+// on.
+spec fn Plan.rises_like(self, count: Int, whole: Whole<V, G>) -> Bool {
+  Whole { items, risen, values, causes, .. } = whole
+  start = @start()
+  rules.are_passed_on(items, risen, values, causes)
+    and 0 <= count <= @window.size
+    and @added <= items.size
+    and (items.size == 0 or identical(risen[0], items[0].ceiling))
+    and (every at in 0..count { identical(@window[at].ceiling, items[start + at].ceiling) })
+    and every at, gap in @gaps {
+      here = start + at
+      rules.is_full_step(
+        risen[here],
+        risen[here + 1],
+        @rise_to(gap, risen[here]),
+        items[here + 1].ceiling,
+      ) and if values[here] < risen[here] { values[here + 1] <= values[here] }
+    }
+}
+
+// The forward sweeps agree for as long as the items do.
+proof fn follows_while_shared<V: Ordered + Plain, G: Owned>(
+  plan: Plan<V, G>,
+  count: Int,
+  whole: Whole<V, G>,
+) {
+  require plan.has_risen(), plan.rises_like(count, whole)
+  require plan.follows(plan.first_waiting(), whole)
+  claim plan.follows(count, whole)
+
+  if count > plan.first_waiting() {
+    follows_while_shared(plan, count - 1, whole)
+    at = plan.start() + count - 1
+    entry = plan.window[count - 1]
+    prove plan.is_risen_at(count - 1, plan.window)
+    prove identical(entry.ceiling, whole.items[at].ceiling)
+    prove identical(entry.value, whole.risen[at])
+    prove if at > 0 and is_anchor(whole, at) and whole.risen[at] < entry.ceiling {
+      is_anchor(whole, at - 1) and whole.causes[at] == whole.causes[at - 1]
+    }
+
+    prove if is_anchor(whole, at) and not (whole.risen[at] < entry.ceiling) {
+      whole.causes[at] == at
+    }
+
+    prove if is_anchor(whole, at) { entry.has_cause(whole, at) }
   }
 }
