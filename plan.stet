@@ -194,6 +194,14 @@ pub fn Plan.add(edit self, item: Item<V>, take gap: G? = none) fails PlanProblem
 // ceiling that's no lower than the item's present one changes nothing, and one that would
 // change a value that has been handed out is refused.
 pub fn Plan.lower_ceiling(edit self, item: Int, ceiling: V) fails LowerProblem {
+  claim if fails { identical(self, old self) }
+  claim if succeeds and (old self).is_safe() {
+    identical(@history, (old @history).lowering(item, ceiling))
+  }
+
+  claim if (old self).is_safe() { @is_safe() }
+  claim if (old self).is_right() { @is_right() }
+
   if @is_finished { fail :finished }
   if item < 0 or item >= @added { fail :not_added(item) }
   if item < @handed_out { fail :handed_out(item) }
@@ -204,6 +212,7 @@ pub fn Plan.lower_ceiling(edit self, item: Int, ceiling: V) fails LowerProblem {
   if ceiling >= @window[at].ceiling { return }
   if not @can_fall_to(at, ceiling) { fail :too_late(item) }
   @window = @swept_again(at, ceiling)
+  @history = proof_only(@history.lowering(item, ceiling))
 }
 
 // Hands out the items whose value and cause no later item could change.
@@ -281,12 +290,39 @@ pub fn Plan.finish(edit self) -> Batch<V> fails PlanProblem {
 // Settling it only left room to fall to the lowest ceiling by the end of the window.
 fn Plan.can_fall_to(self, last: Size, ceiling: V) -> Bool fails LowerProblem {
   require @first_waiting() <= last < @window.size
+  claim if succeeds and result and @handed_out > 0 and @is_safe() and @lowest <= ceiling {
+    every whole: Whole<V, G> {
+      if @lowers_no_further(last, ceiling, whole) and @follows(1, whole) {
+        whole.causes[@start()] != @start() + last
+      }
+    }
+  }
 
   if @handed_out == 0 { return true }
   var most = ceiling
   for at in reverse 0..last {
+    invariant if @lowest <= ceiling and ceiling == ceiling { most == most and @lowest <= most }
+
+    // Given the promise, the new ceiling doesn't take the item `at` under `most`.
+    invariant every whole: Whole<V, G> {
+      if @is_safe()
+          and @lowest <= ceiling
+          and @lowers_no_further(last, ceiling, whole)
+          and whole.causes[@start() + at] == @start() + last {
+        most <= whole.values[@start() + at]
+      }
+    }
+
     reach = @fall_from(@gaps[at], most)
     if not can_hold(most, reach) { fail :bad_fall(@start() + at) }
+
+    prove every whole: Whole<V, G> {
+      if @lowers_no_further(last, ceiling, whole) and whole.causes[@start()] == @start() + last {
+        whole.causes[@start() + at] == @start() + last
+      }
+    } by {
+      cause_is_passed_back(whole, @start(), @start() + at)
+    }
 
     // There was already room to fall to this item's ceiling, so the new one asks for no more.
     if @window[at].ceiling <= reach { return true }
@@ -300,11 +336,14 @@ fn Plan.can_fall_to(self, last: Size, ceiling: V) -> Bool fails LowerProblem {
 // ceiling. It's a copy, since a limit may give a bad answer partway.
 fn Plan.swept_again(self, first: Size, ceiling: V) -> List<Entry<V>> fails LowerProblem {
   require first < @window.size
+  claim if succeeds { @is_swept_again(first, ceiling, @window.size, result) }
 
   start = @start()
   var entries = copy @window
   entries[first].ceiling = ceiling
   for at in first..entries.size {
+    invariant @is_swept_again(first, ceiling, at, entries)
+
     var entry = at_ceiling(start + at, entries[at].ceiling, entries[at].floor)
     if at > 0 {
       before = entries[at - 1]

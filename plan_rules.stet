@@ -15,6 +15,20 @@ pub spec fn History.adding(self, item: Item<V>, gap: G?) -> History<V, G> {
   History { ..self, items: @items + [item], gaps }
 }
 
+// The item is as if it had been added with this ceiling, unless its own is no higher.
+pub spec fn History.lowering<V: Ordered + Plain, G: Owned>(
+  self,
+  item: Int,
+  ceiling: V,
+) -> History<V, G> {
+  var items = @items
+  if 0 <= item < items.size and ceiling < items[item].ceiling {
+    items[item] = Item { ..items[item], ceiling }
+  }
+
+  History { ..self, items }
+}
+
 pub spec fn History.handing_out(self, batch: Batch<V>) -> History<V, G> {
   History { ..self, answers: @answers + batch.answers, phases: @phases + batch.phases }
 }

@@ -2,7 +2,7 @@
 // and with tables that stand in for the caller's functions.
 part of proved
 
-pub type Call<V, G> = add(Item<V>, G?) | take_settled | finish
+pub type Call<V, G> = add(Item<V>, G?) | lower_ceiling(Int, V) | take_settled | finish
 
 // Makes any calls in any order, and carries on after those that fail.
 fn make_calls<V: Ordered + Plain, G: Owned + Copy>(edit plan: Plan<V, G>, calls: [Call<V, G>]) {
@@ -12,6 +12,7 @@ fn make_calls<V: Ordered + Plain, G: Owned + Copy>(edit plan: Plan<V, G>, calls:
   for call in calls {
     match call {
       :add(item, gap) => plan.add(item, gap) catch _ {}
+      :lower_ceiling(item, ceiling) => plan.lower_ceiling(item, ceiling) catch _ {}
       :take_settled => _ = plan.take_settled() catch _ {}
       :finish => _ = plan.finish() catch _ {}
     }

@@ -80,6 +80,25 @@ spec fn Plan.has_risen(self) -> Bool {
   every at in 0..@window.size { @is_risen_at(at, @window) }
 }
 
+// These are the window's items with a new ceiling at `first`, and the forward sweep has been from
+// there up to `end`.
+spec fn Plan.is_swept_again(self, first: Size, ceiling: V, end: Int, entries: [Entry<V>]) -> Bool {
+  entries.size == @window.size and every at, entry in entries {
+    identical(entry.ceiling, if at == first { ceiling } else { @window[at].ceiling })
+      and identical(entry.floor, @window[at].floor)
+      and (if at < first { identical(entry, @window[at]) })
+      and if first <= at < end {
+        @is_risen_at(at, entries)
+          and if @is_safe()
+              and @first_waiting() <= first
+              and ceiling == ceiling
+              and @lowest <= ceiling {
+                entry.value == entry.value and @lowest <= entry.value
+              }
+      }
+  }
+}
+
 // What the backward sweep has made of the window's first items, once it has crossed the gaps from
 // `first` on.
 spec fn Plan.is_lowered_from(self, first: Int, entries: [Entry<V>]) -> Bool {
@@ -133,6 +152,14 @@ spec fn Plan.needs_lowering(self, at: Int, whole: Whole<V, G>) -> Bool {
 // None of the whole list's lower ceilings comes too late.
 spec fn Plan.is_in_time(self, whole: Whole<V, G>) -> Bool {
   @handed_out == 0 or not @needs_lowering(@start(), whole)
+}
+
+// The whole list doesn't take this item of the window under this ceiling.
+spec fn Plan.lowers_no_further(self, at: Size, ceiling: V, whole: Whole<V, G>) -> Bool {
+  @could_lower_to(whole)
+    and @start() + at < @added <= whole.items.size
+    and ceiling == ceiling
+    and ceiling <= whole.items[@start() + at].ceiling
 }
 
 // The window's first `count` items are the same in the whole list.
