@@ -185,7 +185,7 @@ item 5 is 1, for item 5
 
 A ceiling only goes down, so one that's no lower than the item's present ceiling is accepted and changes nothing. One that's under the item's floor is accepted too, and the item is later handed out as a conflict.
 
-**A new ceiling can come too late.** What has been handed out can't be changed, and it only left room to fall to `lowest` by the last item that had been added. Above, item 2 is out at 6, so item 3 can't go under 4. A lower ceiling is refused, and **the item keeps its old one**, so be ready to try a higher ceiling or a later item, or to stop some other way. The last item added can always go down to `lowest`, if it's still waiting. For more room at the others, take later.
+**A new ceiling can come too late.** What has been handed out can't be changed, and it only left room to fall to `lowest` by the last item that had been added. Above, item 2 is out at 6, so item 3 can't go under 4. A lower ceiling is refused, and **the item keeps its old one**, so be ready to try a higher ceiling or a later item, or to stop some other way. Given your promise, it's never too late for the last item added, while it waits. For more room at the others, take later.
 
 A refusal leaves the plan as it was. It's a `LowerProblem`, which prints as a sentence.
 
@@ -213,13 +213,15 @@ These are proved for lists of Int, F64 and F32, of any length, with any limits (
 
 These are proved for a running plan of the same types, after any calls in any order (plan_rules.stet and proved_plan.stet).
 - Items are handed out once each and in order, and the finish leaves none. No value is above its ceiling or under its floor, and no step breaks a limit, even between two takes. None of that rests on your promise.
-- Whatever is added later, the values, causes and phases are those that `highest` or `highest_by` gives for the whole list without its floors, if that call succeeds. An item is a conflict just if that value is under its floor, and the conflict has the same details. Each phase comes with the first item beyond its last, or at the finish.
+- Whatever is added or lowered later, the values, causes and phases are those that `highest` or `highest_by` gives for the whole list, with the ceilings as lowered and without its floors, if that call succeeds. An item is a conflict just if that value is under its floor, and the conflict has the same details. Each phase comes with the first item beyond its last, or at the finish.
 - A take leaves no settled item waiting. If the lowest ceiling came next, after a gap that allows no fall, the cause of each would be an item that's yet to come.
 - An add is refused just when the table above says so. A take or the finish only fails with `:bad_fall` for a bad answer at a value that it may ask about, or with `:broken_promise`, which can't happen if you keep your promise and the whole list would be accepted. A call that fails changes nothing.
+- Once a new ceiling has been accepted, its item is never handed out above it, even if you break your promise. One that's no lower than the present one changes nothing, and nor does one that's refused.
+- A new ceiling is always refused after the finish, for an item that isn't waiting, or if it's NaN or under the lowest, and each refusal names a real fault. `:too_late` means that no values could get from the last one handed out to the new ceiling within the limits on falling. `:bad_rise` and `:bad_fall` name a gap whose function is bad at a value that it may be asked about.
 - Each call ends, and never panics, on the same terms as above, for up to 2^48 calls.
 
 The proofs stop at these points.
-- For `highest_by`, the second and third, and that a reported floor can't be met, rest on your promise above. Nothing checks that promise, even at run time. For `start_plan_by`, the second and third in the plan's list rest on it too.
+- For `highest_by`, the second and third, and that a reported floor can't be met, rest on your promise above. Nothing checks that promise, even at run time. For `start_plan_by`, the second and third in the plan's list rest on it too, and so does what `:too_late` means.
 - A float's step is measured by the rounded `value + amount`, so it can pass the amount by a rounding error, which at worst doubles it. A sum that overflows is infinity. An Int's is exact.
 - "Any limits" means tables that could hold any answers, which stand in for your functions. Whether your formula is right is up to you.
 
@@ -229,6 +231,7 @@ The tests compare the package with a search through every profile of short lists
 - The messages.
 - That your functions are asked about no other gap or value.
 - That the time stays in proportion to the list's length. test/importer.sh adds the package to a fresh program, and fails if lists of ten million items take minutes.
-- A running plan's time. The same script runs a hundred million items through one, and lets ten million wait at once.
+- That it's never too late to lower the last item added, and that a bad answer from your functions fails `lower_ceiling`.
+- A running plan's time. The same script runs a hundred million items through one, lets ten million wait at once, and lowers a million ceilings.
 
 A plan is also compared with the whole list after every take, and test/readme.sh runs this page's programs. Its memory was only measured by hand: a hundred million items took the same 14 MB as a million.

@@ -195,8 +195,20 @@ pub fn Plan.add(edit self, item: Item<V>, take gap: G? = none) fails PlanProblem
 // change a value that has been handed out is refused.
 pub fn Plan.lower_ceiling(edit self, item: Int, ceiling: V) fails LowerProblem {
   claim if fails { identical(self, old self) }
+  claim if fails problem {
+    if @is_safe() { @is_refusal_to_lower(problem, item, ceiling) }
+  }
+
+  claim if succeeds {
+    not @is_finished
+      and @handed_out <= item < @added
+      and ceiling == ceiling
+      and not (ceiling < @lowest)
+  }
+
   claim if succeeds and (old self).is_safe() {
     identical(@history, (old @history).lowering(item, ceiling))
+      and (ceiling < (old @history).items[item].ceiling or identical(self, old self))
   }
 
   claim if (old self).is_safe() { @is_safe() }
@@ -290,6 +302,14 @@ pub fn Plan.finish(edit self) -> Batch<V> fails PlanProblem {
 // Settling it only left room to fall to the lowest ceiling by the end of the window.
 fn Plan.can_fall_to(self, last: Size, ceiling: V) -> Bool fails LowerProblem {
   require @first_waiting() <= last < @window.size
+  claim if succeeds and not result and @is_lower(last, ceiling) {
+    @is_out_of_reach(@start() + last, ceiling)
+  }
+
+  claim if fails problem {
+    if @is_lower(last, ceiling) { @has_bad_limit(problem) }
+  }
+
   claim if succeeds and result and @handed_out > 0 and @is_safe() and @lowest <= ceiling {
     every whole: Whole<V, G> {
       if @lowers_no_further(last, ceiling, whole) and @follows(1, whole) {
@@ -302,6 +322,14 @@ fn Plan.can_fall_to(self, last: Size, ceiling: V) -> Bool fails LowerProblem {
   var most = ceiling
   for at in reverse 0..last {
     invariant if @lowest <= ceiling and ceiling == ceiling { most == most and @lowest <= most }
+    invariant if @is_lower(last, ceiling) { most <= @window[at].ceiling }
+
+    // No way down to the new ceiling has the item `at` above `most`.
+    invariant every rival: List<V> {
+      if @is_lower(last, ceiling) and @falls_to(@start() + last, ceiling, rival) {
+        rival[@start() + at] <= most
+      }
+    }
 
     // Given the promise, the new ceiling doesn't take the item `at` under `most`.
     invariant every whole: Whole<V, G> {
@@ -337,6 +365,9 @@ fn Plan.can_fall_to(self, last: Size, ceiling: V) -> Bool fails LowerProblem {
 fn Plan.swept_again(self, first: Size, ceiling: V) -> List<Entry<V>> fails LowerProblem {
   require first < @window.size
   claim if succeeds { @is_swept_again(first, ceiling, @window.size, result) }
+  claim if fails problem {
+    if @is_lower(first, ceiling) { @has_bad_limit(problem) }
+  }
 
   start = @start()
   var entries = copy @window

@@ -4,23 +4,49 @@ part of proved
 
 pub type Call<V, G> = add(Item<V>, G?) | lower_ceiling(Int, V) | take_settled | finish
 
-// Makes any calls in any order, and carries on after those that fail.
-fn make_calls<V: Ordered + Plain, G: Owned + Copy>(edit plan: Plan<V, G>, calls: [Call<V, G>]) {
+// Makes any calls in any order, and carries on after those that fail. Returns each item and new
+// ceiling that was accepted.
+fn make_calls<V: Ordered + Plain, G: Owned + Copy>(
+  edit plan: Plan<V, G>,
+  calls: [Call<V, G>],
+) -> List<(Int, V)> {
   claim if (old plan).is_right() { plan.is_right() }
   claim plan.is_set_up_like(old plan)
+  claim if (old plan).is_right() {
+    every change in result { plan.has_ceiling_under(change.0, change.1) }
+  }
 
+  var accepted = List<(Int, V)>()
   for call in calls {
+    invariant if (old plan).is_right() {
+      plan.is_right() and every change in accepted { plan.has_ceiling_under(change.0, change.1) }
+    }
+
     match call {
       :add(item, gap) => plan.add(item, gap) catch _ {}
-      :lower_ceiling(item, ceiling) => plan.lower_ceiling(item, ceiling) catch _ {}
+      :lower_ceiling(item, ceiling) => {
+        plan.lower_ceiling(item, ceiling) catch _ { continue }
+        accepted.push((item, ceiling))
+      }
       :take_settled => _ = plan.take_settled() catch _ {}
       :finish => _ = plan.finish() catch _ {}
     }
   }
+
+  accepted
 }
 
 // A plan after any calls, and what the call for a whole list gives for any list without its floors.
-pub data Trial<V: Ordered + Plain, G: Owned> { plan: Plan<V, G>, profile: Profile<V>? }
+pub data Trial<V: Ordered + Plain, G: Owned> {
+  plan: Plan<V, G>,
+  accepted: List<(Int, V)>,
+  profile: Profile<V>?,
+}
+
+// No item has been handed out above a new ceiling that was accepted for it.
+spec fn Trial.keeps_new_ceilings(self) -> Bool {
+  every change in @accepted { @plan.has_handed_out_under(change.0, change.1) }
+}
 
 fn without_floors<V: Plain>(items: [Item<V>]) -> List<Item<V>> {
   items.map(item => Item { ceiling: item.ceiling })
@@ -36,6 +62,7 @@ fn compare<V: Level>(
   claim terminates
   claim fails == (lowest != lowest)
   claim if succeeds { result.plan.is_safe() }
+  claim if succeeds { result.keeps_new_ceilings() }
   claim if succeeds
       and result.profile is some(profile)
       and result.plan.could_be_given(items, gaps) {
@@ -57,14 +84,14 @@ fn compare<V: Level>(
   }
 
   var plan = lookahead.start_plan(lowest)
-  make_calls(edit plan, calls)
+  accepted = make_calls(edit plan, calls)
   bare = without_floors(items)
   profile = lookahead.highest(
     bare,
     gap => rise_amount(gaps, gap),
     gap => fall_amount(gaps, gap),
   ) catch _ {
-    return Trial { plan, profile: none }
+    return Trial { plan, accepted, profile: none }
   }
 
   prove every at, gap in gaps {
@@ -98,7 +125,7 @@ fn compare<V: Level>(
     prove plan.could_become(whole)
   }
 
-  Trial { plan, profile }
+  Trial { plan, accepted, profile }
 }
 
 fn rise_amount<V: Level>(gaps: [Amounts<V>], gap: Size) -> V {
@@ -154,6 +181,7 @@ fn compare_by<V: Keyed>(
   claim terminates
   claim fails == (lowest != lowest)
   claim if succeeds { result.plan.is_safe() }
+  claim if succeeds { result.keeps_new_ceilings() }
   claim if succeeds
       and result.profile is some(profile)
       and result.plan.could_be_given(items, gaps) {
@@ -169,14 +197,14 @@ fn compare_by<V: Keyed>(
   }
 
   var plan: Plan<V, Limits<V>> = lookahead.start_plan_by(lowest, rise_by_table, fall_by_table)
-  make_calls(edit plan, calls)
+  accepted = make_calls(edit plan, calls)
   bare = without_floors(items)
   profile = lookahead.highest_by(
     bare,
     (gap, value) => rise_at(gaps, gap, value),
     (gap, value) => fall_at(gaps, gap, value),
   ) catch _ {
-    return Trial { plan, profile: none }
+    return Trial { plan, accepted, profile: none }
   }
 
   prove every risen: List<V> {
@@ -206,7 +234,7 @@ fn compare_by<V: Keyed>(
     prove plan.could_become(whole)
   }
 
-  Trial { plan, profile }
+  Trial { plan, accepted, profile }
 }
 
 fn rise_at<V: Keyed>(gaps: [Limits<V>], gap: Size, before: V) -> V {

@@ -31,6 +31,78 @@ spec fn Plan.is_refusal(self, problem: PlanProblem, item: Item<V>, gap: G?) -> B
   }
 }
 
+// The problem is a real fault. A ceiling that's no lower is never too late, and needs no limit.
+spec fn Plan.is_refusal_to_lower(self, problem: LowerProblem, item: Int, ceiling: V) -> Bool {
+  History { items, answers, .. } = @history
+  is_lower = answers.size <= item < items.size and ceiling < items[item].ceiling
+  match problem {
+    :finished => @is_finished
+    :not_added(at) => at == item and not (0 <= item < items.size)
+    :handed_out(at) => at == item and item < answers.size
+    :not_a_number(at) => at == item and ceiling != ceiling
+    :under_lowest(at) => at == item and ceiling < @lowest
+    :too_late(at) => at == item and is_lower and @is_out_of_reach(item, ceiling)
+    :bad_rise(_) | :bad_fall(_) => is_lower and @has_bad_limit(problem)
+  }
+}
+
+// The problem names a gap whose limit is bad at a value that it may be asked about.
+spec fn Plan.has_bad_limit(self, problem: LowerProblem) -> Bool {
+  History { items, gaps, .. } = @history
+  match problem {
+    :bad_rise(gap) => gap < gaps.size and gap < items.size and any value: V {
+      @lowest <= value <= items[gap].ceiling
+        and not plan_rules.lets_hold(value, @rise_to(gaps[gap], value))
+    }
+    :bad_fall(gap) => @is_to_blame(:bad_fall(gap))
+    else => false
+  }
+}
+
+// These values get under this item's new ceiling from the last item handed out, and break no limit
+// on falling. The caller keeps their promise at each of them.
+spec fn Plan.falls_to(self, item: Int, ceiling: V, rival: [V]) -> Bool {
+  History { items, gaps, .. } = @history
+  0 <= item < rival.size
+    and item < items.size
+    and item <= gaps.size
+    and rival[item] <= ceiling
+    and every gap in @start()..item {
+      after = rival[gap + 1]
+      reach = @fall_from(gaps[gap], after)
+      rules.is_within(after, rival[gap], reach) and every higher: V {
+        if higher == higher and after <= higher <= items[gap + 1].ceiling {
+          reach <= @fall_from(gaps[gap], higher)
+        }
+      }
+    }
+}
+
+// Any such values start under the one that was handed out.
+spec fn Plan.is_out_of_reach(self, item: Int, ceiling: V) -> Bool {
+  last = @history.answers.last() else return false
+  @start() < item and every rival: List<V> {
+    if @falls_to(item, ceiling, rival) { rival[@start()] < plan_rules.value_of(last) }
+  }
+}
+
+// It's a good ceiling for this waiting item of the window, and lower than its present one.
+spec fn Plan.is_lower(self, at: Size, ceiling: V) -> Bool {
+  @is_safe()
+    and @first_waiting() <= at < @window.size
+    and ceiling == ceiling
+    and @lowest <= ceiling < @window[at].ceiling
+}
+
+// The item is under this ceiling from now on.
+internal spec fn Plan.has_ceiling_under(self, item: Int, ceiling: V) -> Bool {
+  0 <= item < @history.items.size and ceiling == ceiling and @history.items[item].ceiling <= ceiling
+}
+
+internal spec fn Plan.has_handed_out_under(self, item: Int, ceiling: V) -> Bool {
+  if 0 <= item < @history.answers.size { plan_rules.value_of(@history.answers[item]) <= ceiling }
+}
+
 // What has been handed out is safe, and so is the way from there through the window.
 internal spec fn Plan.is_safe(self) -> Bool {
   History { items, gaps, answers, .. } = @history
@@ -89,12 +161,7 @@ spec fn Plan.is_swept_again(self, first: Size, ceiling: V, end: Int, entries: [E
       and (if at < first { identical(entry, @window[at]) })
       and if first <= at < end {
         @is_risen_at(at, entries)
-          and if @is_safe()
-              and @first_waiting() <= first
-              and ceiling == ceiling
-              and @lowest <= ceiling {
-                entry.value == entry.value and @lowest <= entry.value
-              }
+          and if @is_lower(first, ceiling) { entry.value == entry.value and @lowest <= entry.value }
       }
   }
 }

@@ -137,6 +137,7 @@ fn expect_change(
       course = lowered
     } else {
       expect plan.lower_ceiling(item, change.ceiling) fails :too_late(at) and at == item
+      expect change.back > 0  // It's never too late for the last item added.
     }
   }
 }
