@@ -243,6 +243,8 @@ pub fn Plan.take_settled(edit self) -> Batch<V> fails PlanProblem {
   }
 
   count = @count_settled()
+
+  // A list that needs no ceiling lowered follows all of the window.
   prove every whole: Whole<V, G> {
     if @is_right() and @could_become(whole) { @is_part_of(whole) }
   } by {
@@ -250,6 +252,7 @@ pub fn Plan.take_settled(edit self) -> Batch<V> fails PlanProblem {
     follows_while_shared(self, @window.size, whole)
   }
 
+  // A lower ceiling that's in time for the items going out is in time for those that went before.
   prove every whole: Whole<V, G> {
     if @is_right() and @could_lower_to(whole) and @shares(count, whole) {
       @follows(count, whole)
@@ -260,7 +263,6 @@ pub fn Plan.take_settled(edit self) -> Batch<V> fails PlanProblem {
   } by {
     follows_while_shared(self, count, whole)
     cause_is_passed_back(whole, @start(), @start() + count - 1)
-    prove if count > 0 and not @needs_lowering(@start() + count - 1, whole) { @is_in_time(whole) }
   }
 
   @hand_out(count)

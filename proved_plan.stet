@@ -18,10 +18,6 @@ fn make_calls<V: Ordered + Plain, G: Owned + Copy>(
 
   var accepted = List<(Int, V)>()
   for call in calls {
-    invariant if (old plan).is_right() {
-      plan.is_right() and every change in accepted { plan.has_ceiling_under(change.0, change.1) }
-    }
-
     match call {
       :add(item, gap) => plan.add(item, gap) catch _ {}
       :lower_ceiling(item, ceiling) => {

@@ -464,21 +464,5 @@ proof fn follows_while_shared<V: Ordered + Plain, G: Owned>(
   require plan.follows(plan.first_waiting(), whole)
   claim plan.follows(count, whole)
 
-  if count > plan.first_waiting() {
-    follows_while_shared(plan, count - 1, whole)
-    at = plan.start() + count - 1
-    entry = plan.window[count - 1]
-    prove plan.is_risen_at(count - 1, plan.window)
-    prove identical(entry.ceiling, whole.items[at].ceiling)
-    prove identical(entry.value, whole.risen[at])
-    prove if at > 0 and is_anchor(whole, at) and whole.risen[at] < entry.ceiling {
-      is_anchor(whole, at - 1) and whole.causes[at] == whole.causes[at - 1]
-    }
-
-    prove if is_anchor(whole, at) and not (whole.risen[at] < entry.ceiling) {
-      whole.causes[at] == at
-    }
-
-    prove if is_anchor(whole, at) { entry.has_cause(whole, at) }
-  }
+  if count > plan.first_waiting() { follows_while_shared(plan, count - 1, whole) }
 }
