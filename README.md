@@ -143,7 +143,7 @@ fn main() {
 
 They may be asked, repeatedly, about any value from `lowest` up to the item's ceiling, and your promise has to hold for all of those. If you break it, a take or the finish may fail, but never hands out a step that breaks a limit.
 
-A call that fails leaves the plan as it was, so a refused item uses up no number, and a take that failed will fail again until something is added or lowered. Except for `lower_ceiling`, it fails with a `PlanProblem`, which prints as a sentence.
+A call that fails leaves the plan as it was, so a refused item uses up no number. A take that failed will fail again until something is added or lowered, and may go on failing even then, since no call drops or mends a gap. Except for `lower_ceiling`, a call fails with a `PlanProblem`, which prints as a sentence.
 
 | PlanProblem | When |
 |-|-|
@@ -200,30 +200,42 @@ A refusal leaves the plan as it was. It's a `LowerProblem`, which prints as a se
 The call's time goes with the number of items waiting.
 
 ## What's proved
-These are proved for lists of Int, F64 and F32, of any length, with any limits (rules.stet and proved.stet). For `highest_by` they're also proved for pairs of an Int and an F64.
-- No value is above its ceiling or under its floor, and no step breaks a limit on rising or falling.
-- No valid profile is higher at any item.
-- The ceiling that's named as a value's cause would hold it that low even without the other ceilings.
-- In a tie, the cause is the item described above.
-- A report of unmet floors lists all the floors that can't be met and no others, once each and in order. Each names a ceiling that's enough to rule it out, and ties go as they do for a value's cause.
-- A NaN bound or a bad amount is always refused, and before any unmet floor. So is a function that's bad at the one value described above. Nothing else is refused as bad input.
-- `highest` succeeds whenever its input is good and some profile meets every floor.
-- The phases cover every gap once, in order, and each is as long as it can be. Every step goes the way that its phase says, and a phase's cause holds down the lower end of each of its steps, or in a hold, is the item described above.
-- Each call ends, and never panics, as long as that's true of your functions and there's enough memory.
+The proofs cover Int, F64 and F32, with any limits and lists of any length. For `highest_by` and `start_plan_by` they also cover pairs of an Int and an F64.
 
-These are proved for a running plan of the same types, after any calls in any order (plan_rules.stet and proved_plan.stet).
-- Items are handed out once each and in order, and the finish leaves none. No value is above its ceiling or under its floor, and no step breaks a limit, even between two takes. None of that rests on your promise.
-- Whatever is added or lowered later, the values, causes and phases are those that `highest` or `highest_by` gives for the whole list, with the ceilings as lowered and without its floors, if that call succeeds. An item is a conflict just if that value is under its floor, and the conflict has the same details. Each phase comes with the first item beyond its last, or at the finish.
-- A take leaves no settled item waiting. If the lowest ceiling came next, after a gap that allows no fall, the cause of each would be an item that's yet to come.
-- An add is refused just when the table above says so. A take or the finish only fails with `:bad_fall` for a bad answer at a value that it may ask about, or with `:broken_promise`, which can't happen if you keep your promise and the whole list would be accepted. A call that fails changes nothing.
-- Once a new ceiling has been accepted, its item is never handed out above it, even if you break your promise. One that's no lower than the present one changes nothing, and nor does one that's refused.
-- A new ceiling is always refused after the finish, for an item that isn't waiting, or if it's NaN or under the lowest, and each refusal names a real fault. `:too_late` means that no values could get from the last one handed out to the new ceiling within the limits on falling. `:bad_rise` and `:bad_fall` name a gap whose function is bad at a value that it may be asked about.
-- Each call ends, and never panics, on the same terms as above, for up to 2^48 calls.
+If you give your own functions, a rule marked † holds only if you keep your promise that neither returns less for a higher value. The package doesn't check that promise. Fixed amounts always keep it.
+
+**For a whole list** (rules.stet and proved.stet):
+- No value is above its ceiling or under its floor, and no step breaks a limit on rising or falling.
+- No valid profile is higher at any item. †
+- The ceiling that's named as a value's cause would hold it that low even without the other ceilings. †
+- If several ceilings hold a value equally low, its cause is the one that [What you get](#what-you-get) describes.
+- A report of unmet floors has every floor that the values would miss, once each and in order. Each has the cause that its value would have had.
+- No valid profile meets a floor that's reported, and the ceiling that's named is enough to rule it out. †
+- A NaN ceiling or floor, a bad amount, or a bad answer from your function is always refused, ahead of any unmet floor. Nothing else is refused as bad input.
+- `highest` succeeds whenever its input is good and some profile meets every floor.
+- The phases cover every gap once, in order, and each is as long as it can be. Each has the direction and the cause that [What you get](#what-you-get) describes.
+
+**For a running plan,** after any calls in any order (plan_rules.stet and proved_plan.stet):
+- Items are handed out once each and in order, and a finish that succeeds leaves none.
+- No value is above its ceiling or under its floor, and no step breaks a limit, even between two takes.
+- Whatever is added or lowered later, the values, causes and phases are those of the whole list. † That means what `highest` or `highest_by` gives, if it succeeds, with the ceilings as lowered and the floors left out.
+- An item is a conflict just if its value in the whole list is under its floor, and the conflict has the whole list's details. †
+- Each phase comes with the first item beyond its last, or at the finish. †
+- A take leaves an item waiting only if a later item could still become its cause. † The lowest ceiling would, if it came next after a gap that allows no fall.
+- An add is refused just when the table of `PlanProblem`s says so.
+- A take or the finish fails only with `:bad_fall`, for a gap where your function really is bad, or with `:broken_promise`. The second can't happen if the whole list would be accepted. †
+- Once a new ceiling has been accepted, its item is never handed out above it. One that's no lower than the present one changes nothing.
+- A new ceiling is always refused after the finish, for an item that isn't waiting, or if it's NaN or under the lowest. Each refusal names a real fault.
+- `:too_late` means that the limits leave no way down from the last value handed out to the new ceiling. †
+- A call that fails changes nothing.
+
+**For both,** each call ends and never panics, as long as that's true of your functions and there's enough memory. For a plan, that's proved for up to 2^48 calls.
 
 The proofs stop at these points.
-- For `highest_by`, the second and third, and that a reported floor can't be met, rest on your promise above. Nothing checks that promise, even at run time. For `start_plan_by`, the second and third in the plan's list rest on it too, and so does what `:too_late` means.
+- The rules for a plan don't cover how it starts. That a new plan is open to items, and keeps the `lowest` that you gave it, is only tested.
+- A plan that has failed may never recover. An add or a new ceiling can be accepted though `fall_from` is bad at its gap, and then every take and the finish may fail.
 - A float's step is measured by the rounded `value + amount`, so it can pass the amount by a rounding error, which at worst doubles it. A sum that overflows is infinity. An Int's is exact.
-- "Any limits" means tables that could hold any answers, which stand in for your functions. Whether your formula is right is up to you.
+- The proofs allow for any answers from your functions. Whether your formula is right is up to you.
 
 ## What's only tested
 The tests compare the package with a search through every profile of short lists, and with a formula on longer lists of Int, F64 and F32. Only they cover these.
