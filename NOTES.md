@@ -1,8 +1,5 @@
 # Notes
 
-## Open questions
-- **What should happen when a new ceiling comes too late?** In the ticket's case 2, item 2 has been handed out at 6, and the value can fall by 2 a gap. Lowering item 3 to 1 would take a fall of 5, or a change to item 2. The ticket lists no refusal for that, but accepting it would break rules 2 and 8, or else rule 12. So it's refused, with `:too_late(3)`, and the plan keeps the old ceiling. Any ceiling that can still be reached in time is accepted, which here is 4 or more. Would you rather that the call went as low as it can, and said how low that is?
-
 ## Rules that must always hold
 1. No value is above its ceiling.
 2. No step rises or falls by more than its gap allows, apart from a float's rounding. A gap with no limit allows any step. In a running plan, that goes for a step between two takes too, and even if I break my promise.
@@ -15,7 +12,7 @@
 9. A take leaves no settled item waiting. An item is settled once no later items could change its value or its cause, even if the next gap allows no fall at all.
 10. An add, a change of ceiling, a take or a finish that fails leaves the plan as it was.
 11. Adding takes constant time on average. The time of a take or a change of ceiling, and a plan's memory, go with the number of items waiting.
-12. Once a new ceiling has been accepted, its item is never handed out above it.
+12. Once a new ceiling has been accepted, its item is never handed out above it. One that comes too late is refused, and the item keeps its old one, since succeeding with a higher ceiling would hide the danger.
 
 ## Other rules
 - If the input has several faults, only one is named.
