@@ -167,6 +167,7 @@ pub fn Plan.add(edit self, item: Item<V>, take gap: G? = none) fails PlanProblem
   claim if succeeds { identical(@history, (old @history).adding(item, gap)) }
   claim if (old self).is_safe() { @is_safe() }
   claim if (old self).is_right() { @is_right() }
+  claim if (old self).has_good_gaps() { @has_good_gaps() }
 
   spec history = @history.adding(item, gap)
   number = @added
@@ -213,6 +214,7 @@ pub fn Plan.lower_ceiling(edit self, item: Int, ceiling: V) fails LowerProblem {
 
   claim if (old self).is_safe() { @is_safe() }
   claim if (old self).is_right() { @is_right() }
+  claim if (old self).has_good_gaps() { @has_good_gaps() }
 
   if @is_finished { fail :finished }
   if item < 0 or item >= @added { fail :not_added(item) }
@@ -233,6 +235,7 @@ pub fn Plan.take_settled(edit self) -> Batch<V> fails PlanProblem {
   claim if succeeds { identical(@history, (old @history).handing_out(result)) }
   claim if (old self).is_safe() { @is_safe() }
   claim if (old self).is_right() { @is_right() }
+  claim if (old self).has_good_gaps() { @has_good_gaps() }
   claim if succeeds and (old self).is_right() { @has_none_settled() }
   claim if fails problem {
     if @is_safe() { @is_to_blame(problem) }
@@ -275,6 +278,7 @@ pub fn Plan.finish(edit self) -> Batch<V> fails PlanProblem {
   claim if succeeds { @is_finished and @waiting() == 0 }
   claim if (old self).is_safe() { @is_safe() }
   claim if (old self).is_right() { @is_right() }
+  claim if (old self).has_good_gaps() { @has_good_gaps() }
   claim if fails problem {
     if @is_safe() { @is_to_blame(problem) }
   }
@@ -454,6 +458,7 @@ fn Plan.hand_out(edit self, count: Size) -> Batch<V> fails PlanProblem {
 
   claim if (old self).is_safe() { @is_safe() }
   claim if (old self).has_risen() { @has_risen() }
+  claim if (old self).has_good_gaps() { @has_good_gaps() }
   claim every whole: Whole<V, G> {
     if (old self).follows(max(count, (old self).first_waiting()), whole) and succeeds {
       @follows(@first_waiting(), whole)

@@ -11,6 +11,7 @@ fn make_calls<V: Ordered + Plain, G: Owned + Copy>(
   calls: [Call<V, G>],
 ) -> List<(Int, V)> {
   claim if (old plan).is_right() { plan.is_right() }
+  claim if (old plan).has_good_gaps() { plan.has_good_gaps() }
   claim plan.is_set_up_like(old plan)
   claim if (old plan).is_right() {
     every change in result { plan.has_ceiling_under(change.0, change.1) }
@@ -58,6 +59,7 @@ fn compare<V: Level>(
   claim terminates
   claim fails == (lowest != lowest)
   claim if succeeds { result.plan.is_safe() }
+  claim if succeeds { result.plan.has_good_gaps() }
   claim if succeeds { result.keeps_new_ceilings() }
   claim if succeeds
       and result.profile is some(profile)
@@ -177,6 +179,7 @@ fn compare_by<V: Keyed>(
   claim terminates
   claim fails == (lowest != lowest)
   claim if succeeds { result.plan.is_safe() }
+  claim if succeeds { result.plan.has_good_gaps() }
   claim if succeeds { result.keeps_new_ceilings() }
   claim if succeeds
       and result.profile is some(profile)

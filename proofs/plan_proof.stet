@@ -12,6 +12,17 @@ spec fn Plan.can_add(self, item: Item<V>, gap: G?) -> Bool {
     }
 }
 
+// The limit on falling gives good answers for the lowest ceiling, and for the value after the gap.
+spec fn Plan.is_good_gap(self, gap: G, after: V) -> Bool {
+  plan_rules.lets_hold(@lowest, @fall_from(gap, @lowest))
+    and plan_rules.lets_hold(after, @fall_from(gap, after))
+}
+
+// That's so before each item that waits, for the most that it can rise to.
+internal spec fn Plan.has_good_gaps(self) -> Bool {
+  every at, gap in @gaps { @is_good_gap(gap, @window[at + 1].value) }
+}
+
 // The problem is a real fault in this item or its gap.
 spec fn Plan.is_refusal(self, problem: PlanProblem, item: Item<V>, gap: G?) -> Bool {
   if @added > 0 and gap is some(brought) and @find_fault(@added - 1, brought) == problem {
