@@ -13,9 +13,10 @@
 10. An add, a change of ceiling, a take or a finish that fails leaves the plan as it was.
 11. Adding takes constant time on average. The time of a take or a change of ceiling, and a plan's memory, go with the number of items waiting.
 12. Once a new ceiling has been accepted, its item is never handed out above it. One that comes too late is refused, and the item keeps its old one, since succeeding with a higher ceiling would hide the danger.
+13. After any accepted add or new ceiling, the limit on falling across the gap before each waiting item gives good answers for the lowest ceiling, and for the most that the item can rise to.
 
 ## Other rules
-- If the input has several faults, only one is named.
+- If the input has several faults, only one is named. A new ceiling that comes too late, and that an add would also have refused, is refused for the gap.
 - `highest` asks for each gap's amounts twice. Neither it nor `highest_by` asks about a gap after the last item.
 - Floats are compared exactly, so a step the size of a rounding error is a rise or a fall.
 - A plan that has finished refuses to add or to lower a ceiling, but another take or finish just hands out nothing.

@@ -143,14 +143,18 @@ fn main() {
 
 They may be asked, repeatedly, about any value from `lowest` up to the item's ceiling, and your promise has to hold for all of those. If you break it, a take or the finish may fail, but never hands out a step that breaks a limit.
 
-A call that fails leaves the plan as it was, so a refused item uses up no number. A take that failed will fail again until something is added or lowered, and may go on failing even then, since no call drops or mends a gap. Except for `lower_ceiling`, a call fails with a `PlanProblem`, which prints as a sentence.
+**A bad gap is refused while you can still mend it.** An add asks `fall_from` about two values: `lowest`, and the most that the new item can rise to under its own ceiling and those before it. If either answer is NaN, or less than the value, the add is refused.
+
+**A limit that's bad only for some value in between can still fail a take or the finish.** That call will fail again until something is added or lowered, and may go on failing even then, since no call drops or mends a gap. Rounding is enough to make an answer bad: with a share of 0, `1.0 - (1.0 - gain) * (1.0 - share)` gives just under 0.1 for a gain of 0.1. To guard against that, return the greater of the value and the formula, as in `max(gain, formula)`.
+
+A call that fails leaves the plan as it was, so a refused item uses up no number. Except for `lower_ceiling`, a call fails with a `PlanProblem`, which prints as a sentence.
 
 | PlanProblem | When |
 |-|-|
 | `:lowest_not_a_number` | The lowest ceiling is NaN. |
 | `:not_a_number(item)`, `:under_lowest(item)` | A ceiling or a floor is NaN, or a ceiling is under the lowest. |
 | `:missing_gap(gap)` | An item after the first came without its gap. |
-| `:bad_rise(gap)`, `:bad_fall(gap)` | An amount is negative or NaN, or a function returned NaN or less than it was given. An add doesn't ask `fall_from`. |
+| `:bad_rise(gap)`, `:bad_fall(gap)` | An amount is negative or NaN, or a function returned NaN or less than it was given. |
 | `:broken_promise(gap)` | The value before this gap was handed out, and can't fall in time after all. `fall_from` gave less for a higher value, there or at a later gap. |
 | `:finished` | An item was added after the finish. |
 
@@ -195,7 +199,7 @@ A refusal leaves the plan as it was. It's a `LowerProblem`, which prints as a se
 | `:not_added(item)`, `:handed_out(item)` | The item isn't waiting. |
 | `:not_a_number(item)`, `:under_lowest(item)` | The new ceiling is NaN, or under the lowest. |
 | `:too_late(item)` | The last value that was handed out can't fall to the new ceiling by this item. |
-| `:bad_rise(gap)`, `:bad_fall(gap)` | A function returned NaN, or less than it was given. |
+| `:bad_rise(gap)`, `:bad_fall(gap)` | This item or a later one would have been refused for this gap, had the item come with the new ceiling. Or `fall_from` gave a bad answer on the way down to it, from the last value that was handed out. |
 
 The call's time goes with the number of items waiting.
 
@@ -223,6 +227,7 @@ If you give your own functions, a rule marked † holds only if you keep your pr
 - Each phase comes with the first item beyond its last, or at the finish. †
 - A take leaves an item waiting only if a later item could still become its cause. † The lowest ceiling would, if it came next after a gap that allows no fall.
 - An add is refused just when the table of `PlanProblem`s says so.
+- After any add or new ceiling, `fall_from` gives good answers at the gap before each waiting item, for `lowest` and for the most that the item can rise to.
 - A take or the finish fails only with `:bad_fall`, for a gap where your function really is bad, or with `:broken_promise`. The second can't happen if the whole list would be accepted. †
 - Once a new ceiling has been accepted, its item is never handed out above it. One that's no lower than the present one changes nothing.
 - A new ceiling is always refused after the finish, for an item that isn't waiting, or if it's NaN or under the lowest. Each refusal names a real fault.
@@ -233,7 +238,7 @@ If you give your own functions, a rule marked † holds only if you keep your pr
 
 The proofs stop at these points.
 - The rules for a plan don't cover how it starts. That a new plan is open to items, and keeps the `lowest` that you gave it, is only tested.
-- A plan that has failed may never recover. An add or a new ceiling can be accepted though `fall_from` is bad at its gap, and then every take and the finish may fail.
+- A plan that has failed may never recover. If `fall_from` is bad only for a value between the two that an add asks about, every take and the finish may fail.
 - A float's step is measured by the rounded `value + amount`, so it can pass the amount by a rounding error, which at worst doubles it. A sum that overflows is infinity. An Int's is exact.
 - The proofs allow for any answers from your functions. Whether your formula is right is up to you.
 

@@ -183,6 +183,12 @@ pub fn Plan.add(edit self, item: Item<V>, take gap: G? = none) fails PlanProblem
     reach = @rise_to(brought, before.value)
     if not can_hold(before.value, reach) { fail :bad_rise(number - 1) }
     if reach < entry.value { entry = entry.held_by(before, reach) }
+
+    // No call mends a gap once it's in the plan, so a bad one could fail every take from then on.
+    if not (@is_fall_good(brought, @lowest) and @is_fall_good(brought, entry.value)) {
+      fail :bad_fall(number - 1)
+    }
+
     @gaps.push(brought)
   }
 
@@ -224,8 +230,9 @@ pub fn Plan.lower_ceiling(edit self, item: Int, ceiling: V) fails LowerProblem {
 
   at = item - @start()
   if ceiling >= @window[at].ceiling { return }
+  entries = @swept_again(at, ceiling)
   if not @can_fall_to(at, ceiling) { fail :too_late(item) }
-  @window = @swept_again(at, ceiling)
+  @window = entries
   @history = proof_only(@history.lowering(item, ceiling))
 }
 
@@ -304,6 +311,9 @@ pub fn Plan.finish(edit self) -> Batch<V> fails PlanProblem {
   batch
 }
 
+// Whether the gap's limit on falling gives a good answer for this value.
+fn Plan.is_fall_good(self, gap: G, after: V) -> Bool { can_hold(after, @fall_from(gap, after)) }
+
 // Whether the last value that was handed out can fall to this ceiling by the window's item `last`.
 // Settling it only left room to fall to the lowest ceiling by the end of the window.
 fn Plan.can_fall_to(self, last: Size, ceiling: V) -> Bool fails LowerProblem {
@@ -328,7 +338,6 @@ fn Plan.can_fall_to(self, last: Size, ceiling: V) -> Bool fails LowerProblem {
   var most = ceiling
   for at in reverse 0..last {
     invariant if @lowest <= ceiling and ceiling == ceiling { most == most and @lowest <= most }
-    invariant if @is_lower(last, ceiling) { most <= @window[at].ceiling }
 
     // No way down to the new ceiling has the item `at` above `most`.
     invariant every rival: List<V> {
@@ -347,9 +356,6 @@ fn Plan.can_fall_to(self, last: Size, ceiling: V) -> Bool fails LowerProblem {
       }
     }
 
-    reach = @fall_from(@gaps[at], most)
-    if not can_hold(most, reach) { fail :bad_fall(@start() + at) }
-
     prove every whole: Whole<V, G> {
       if @lowers_no_further(last, ceiling, whole) and whole.causes[@start()] == @start() + last {
         whole.causes[@start() + at] == @start() + last
@@ -358,8 +364,10 @@ fn Plan.can_fall_to(self, last: Size, ceiling: V) -> Bool fails LowerProblem {
       cause_is_passed_back(whole, @start(), @start() + at)
     }
 
-    // There was already room to fall to this item's ceiling, so the new one asks for no more.
-    if @window[at].ceiling <= reach { return true }
+    // The ramp down to the new ceiling starts here, so it asks nothing of the items before.
+    if @window[at + 1].value <= most { return true }
+    reach = @fall_from(@gaps[at], most)
+    if not can_hold(most, reach) { fail :bad_fall(@start() + at) }
     most = reach
   }
 
@@ -387,6 +395,7 @@ fn Plan.swept_again(self, first: Size, ceiling: V) -> List<Entry<V>> fails Lower
       reach = @rise_to(@gaps[at - 1], before.value)
       if not can_hold(before.value, reach) { fail :bad_rise(start + at - 1) }
       if reach < entry.value { entry = entry.held_by(before, reach) }
+      if not @is_fall_good(@gaps[at - 1], entry.value) { fail :bad_fall(start + at - 1) }
     }
 
     entries[at] = entry

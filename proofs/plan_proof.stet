@@ -9,7 +9,14 @@ spec fn Plan.can_add(self, item: Item<V>, gap: G?) -> Bool {
       gap is some(brought)
         and @find_fault(@added - 1, brought) is none
         and plan_rules.lets_hold(before.value, @rise_to(brought, before.value))
+        and @is_good_gap(brought, @most_after(before, brought, item))
     }
+}
+
+// The most that the next item can rise to, under its own ceiling and those before it.
+spec fn Plan.most_after(self, before: Entry<V>, gap: G, item: Item<V>) -> V {
+  reach = @rise_to(gap, before.value)
+  if reach < item.ceiling { reach } else { item.ceiling }
 }
 
 // The limit on falling gives good answers for the lowest ceiling, and for the value after the gap.
@@ -38,6 +45,10 @@ spec fn Plan.is_refusal(self, problem: PlanProblem, item: Item<V>, gap: G?) -> B
       and gap is some(brought)
       and @window.last() is some(before)
       and not plan_rules.lets_hold(before.value, @rise_to(brought, before.value))
+    :bad_fall(at) => at == @added - 1
+      and gap is some(brought)
+      and @window.last() is some(before)
+      and not @is_good_gap(brought, @most_after(before, brought, item))
     else => false
   }
 }
@@ -172,6 +183,9 @@ spec fn Plan.is_swept_again(self, first: Size, ceiling: V, end: Int, entries: [E
       and (if at < first { identical(entry, @window[at]) })
       and if first <= at < end {
         @is_risen_at(at, entries)
+          and (if at > 0 {
+            plan_rules.lets_hold(entry.value, @fall_from(@gaps[at - 1], entry.value))
+          })
           and if @is_lower(first, ceiling) { entry.value == entry.value and @lowest <= entry.value }
       }
   }

@@ -1,6 +1,7 @@
 // Worked examples of lowering a ceiling, and what's refused.
 import lookahead { Amounts, Item, LowerProblem, Plan }
 import ./plan { faster, told }
+import ./plan_input { bad_at }
 
 // Every gap allows the same rise and fall, and the lowest ceiling is 0.
 fn plan_of(ceilings: [Int], rise: Int, fall: Int) -> Plan<Int, Amounts<Int>> {
@@ -117,11 +118,6 @@ test "what has to fall is the value that was handed out, and not its ceiling" {
     == "2: 1 (2), 3: 3 (2), rising 0-1 by 0, falling 1-2 by 2, rising 2-3 by 2"
 }
 
-// Each gap brings the one value that this gives a bad answer for.
-fn bad_at(bad: Int, value: Int) -> Int {
-  if value == bad { value - 1 } else { value + 1 }
-}
-
 fn by_one(_bad: Int, value: Int) -> Int { value + 1 }
 
 test "a bad answer from rise_to partway along leaves every item as it was" {
@@ -145,6 +141,27 @@ test "so does a bad answer from fall_from" {
   plan.add(Item { ceiling: 9 }, 1)
   expect plan.lower_ceiling(5, 1) fails :bad_fall(4)
   expect told(plan.finish()) == "3: 3 (0), 4: 4 (0), 5: 5 (0), rising 0-5 by 0"
+}
+
+test "so does one on the way down from the last value that was handed out" {
+  var plan = lookahead.start_plan_by(0, by_one, bad_at)
+  for _ in 0..6 { plan.add(Item { ceiling: 4 }, -1) }
+  expect told(plan.take_settled()) == "0: 4 (0), 1: 4 (1)"
+
+  for bad in [2, -1] { plan.add(Item { ceiling: 4 }, bad) }
+  expect plan.lower_ceiling(7, 1) fails :bad_fall(5)
+  expect told(plan.finish())
+    == "2: 4 (2), 3: 4 (3), 4: 4 (4), 5: 4 (5), 6: 4 (6), 7: 4 (7), holding 0-7 by 0"
+}
+
+test "a bad answer for a value that the item can't rise to doesn't refuse its ceiling" {
+  var plan = lookahead.start_plan_by(0, by_one, bad_at)
+  plan.add(Item { ceiling: 0 })
+  expect told(plan.take_settled()) == "0: 0 (0)"
+
+  plan.add(Item { ceiling: 9 }, 5)
+  plan.lower_ceiling(1, 5)
+  expect told(plan.finish()) == "1: 1 (0), rising 0-1 by 0"
 }
 
 fn sentence(problem: LowerProblem) -> Text { "{problem}" }

@@ -62,22 +62,39 @@ test "a bad answer from rise_to fails the add" {
 
 fn moved_back(amount: Int, value: Int) -> Int { value - amount }
 
-test "a bad answer from fall_from fails the finish, and the plan stays open" {
-  var plan = lookahead.start_plan_by(0, moved, moved_back)
-  for amount in [0, 0, 1] { plan.add(Item { ceiling: 5 }, amount) }
-  expect plan.finish() fails :bad_fall(1)
-  expect plan.waiting() == 3
-  expect plan.add(Item { ceiling: 5 }, 0) succeeds
-}
-
-test "a bad answer from fall_from fails the take, naming the gap from the plan's start" {
+test "so does a bad answer from fall_from, naming the gap from the plan's start" {
   var plan = lookahead.start_plan_by(0, moved, moved_back)
   for ceiling in [5, 5, 0] { plan.add(Item { ceiling }, 0) }
   expect plan.take_settled().answers.size == 3
 
-  for amount in [0, 1] { plan.add(Item { ceiling: 5 }, amount) }
+  plan.add(Item { ceiling: 5 }, 0)
+  expect plan.add(Item { ceiling: 5 }, 1) fails :bad_fall(3)
+  expect plan.waiting() == 1
+}
+
+// Each gap brings the one value that this gives a bad answer for.
+pub fn bad_at(bad: Int, value: Int) -> Int {
+  if value == bad { value - 1 } else { value + 1 }
+}
+
+fn by_five(_bad: Int, value: Int) -> Int { value + 5 }
+
+test "a bad answer for a value in between fails the finish, and the plan stays open" {
+  var plan = lookahead.start_plan_by(0, by_five, bad_at)
+  for (ceiling, bad) in [(5, -1), (5, -1), (5, 2), (1, -1)] { plan.add(Item { ceiling }, bad) }
+  expect plan.finish() fails :bad_fall(1)
+  expect plan.waiting() == 4
+  expect plan.add(Item { ceiling: 5 }, -1) succeeds
+}
+
+test "or it fails the take, naming the gap from the plan's start" {
+  var plan = lookahead.start_plan_by(0, by_five, bad_at)
+  for ceiling in [5, 5, 0] { plan.add(Item { ceiling }, -1) }
+  expect plan.take_settled().answers.size == 3
+
+  for bad in [-1, 1, -1] { plan.add(Item { ceiling: 5 }, bad) }
   expect plan.take_settled() fails :bad_fall(3)
-  expect plan.waiting() == 2
+  expect plan.waiting() == 3
 }
 
 test "nothing can be added after the finish, and nothing is handed out twice" {
