@@ -326,7 +326,7 @@ fn Plan.can_fall_to(self, last: Size, ceiling: V) -> Bool fails LowerProblem {
     if @is_lower(last, ceiling) { @has_bad_limit(problem) }
   }
 
-  claim if succeeds and result and @handed_out > 0 and @is_safe() and @lowest <= ceiling {
+  claim if succeeds and result and @handed_out > 0 and @has_risen() and @is_lower(last, ceiling) {
     every whole: Whole<V, G> {
       if @lowers_no_further(last, ceiling, whole) and @follows(1, whole) {
         whole.causes[@start()] != @start() + last
@@ -337,6 +337,7 @@ fn Plan.can_fall_to(self, last: Size, ceiling: V) -> Bool fails LowerProblem {
   if @handed_out == 0 { return true }
   var most = ceiling
   for at in reverse 0..last {
+    invariant if at == last { identical(most, ceiling) }
     invariant if @lowest <= ceiling and ceiling == ceiling { most == most and @lowest <= most }
 
     // No way down to the new ceiling has the item `at` above `most`.
@@ -357,11 +358,22 @@ fn Plan.can_fall_to(self, last: Size, ceiling: V) -> Bool fails LowerProblem {
     }
 
     prove every whole: Whole<V, G> {
-      if @lowers_no_further(last, ceiling, whole) and whole.causes[@start()] == @start() + last {
-        whole.causes[@start() + at] == @start() + last
+      if @is_lower(last, ceiling)
+          and @has_risen()
+          and @lowers_no_further(last, ceiling, whole)
+          and @follows(1, whole)
+          and whole.causes[@start()] == @start() + last {
+        most < @window[at + 1].value
       }
     } by {
-      cause_is_passed_back(whole, @start(), @start() + at)
+      cause_is_passed_back(whole, @start(), @start() + at + 1)
+      prove @rises_like(0, whole)
+      prove every i, entry in @window { whole.items[@start() + i].ceiling <= entry.ceiling }
+      ramp_is_under_window(self, at, whole)
+      prove most <= whole.values[@start() + at + 1]
+      prove most < @window[at].value
+      prove most < @window[at + 1].ceiling
+      prove @is_risen_at(at + 1, @window)
     }
 
     // The ramp down to the new ceiling starts here, so it asks nothing of the items before.

@@ -491,3 +491,19 @@ proof fn follows_while_shared<V: Ordered + Plain, G: Owned>(
 
   if count > plan.first_waiting() { follows_while_shared(plan, count - 1, whole) }
 }
+
+// A later item that lowers the window's first one also lowers each on the way to it. That's so even
+// if the whole list's forward sweep differs from the window's, under its lower ceilings.
+proof fn ramp_is_under_window<V: Ordered + Plain, G: Owned>(
+  plan: Plan<V, G>,
+  at: Int,
+  whole: Whole<V, G>,
+) {
+  require plan.has_risen(), plan.rises_like(0, whole), plan.follows(1, whole)
+  require 0 <= at < plan.window.size, plan.start() + at < whole.causes[plan.start()]
+  require every i, entry in plan.window { whole.items[plan.start() + i].ceiling <= entry.ceiling }
+  claim whole.causes[plan.start() + at] == whole.causes[plan.start()]
+  claim whole.values[plan.start() + at] < plan.window[at].value
+
+  if at > 0 { ramp_is_under_window(plan, at - 1, whole) }
+}
