@@ -29,6 +29,23 @@ test "a lowered ceiling holds down an item that's added afterward" {
     == "3: 5 (5), 4: 3 (5), 5: 1 (5), 6: 3 (5), holding 0-2 by 0, falling 2-5 by 5, rising 5-6 by 5"
 }
 
+test "a take sees a lowered ceiling or a new fall, after takes at which nothing could settle" {
+  no_fall = Amounts { rise: 2, fall: 0 }
+  var plan = lookahead.start_plan(0)
+  for _ in 0..3 {
+    plan.add(Item { ceiling: 5 }, no_fall)
+    expect told(plan.take_settled()) == ""
+  }
+
+  plan.lower_ceiling(1, 0)
+  expect told(plan.take_settled()) == "0: 0 (1), 1: 0 (1)"
+  plan.add(Item { ceiling: 5 }, no_fall)
+  expect told(plan.take_settled()) == ""
+  plan.add(Item { ceiling: 5 }, Amounts { rise: 2, fall: 2 })
+  expect told(plan.take_settled()) == "2: 2 (1), holding 0-1 by 1"
+  expect told(plan.finish()) == "3: 4 (1), 4: 5 (4), rising 1-4 by 1"
+}
+
 test "a ceiling that comes down to its item's value becomes the cause" {
   var plan = plan_of([0, 9, 9, 9], rise: 2, fall: 1)
   plan.lower_ceiling(2, 4)

@@ -1,0 +1,9 @@
+#!/bin/sh
+# Times plans in which millions of items wait, on an optimized build.
+set -eu
+
+scratch=$(mktemp -d)
+trap 'rm -rf "$scratch"' EXIT
+
+stet build test/pace/main.stet -o "$scratch/pace"
+timeout 120 "$scratch/pace"
