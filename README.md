@@ -117,7 +117,7 @@ falling from 2 to 4
 
 An item whose floor can't be met is handed out as a `Conflict`, in place of its value. The plan goes on, and all else is as if that floor weren't there.
 
-**The lowest ceiling sets the wait.** `lowest` is the lowest ceiling that any item will have, such as 0 for speeds. The plan assumes that such a ceiling could come next, after a gap that allows no fall at all. So an item waits until there's room to fall from its value to `lowest` across the gaps that have arrived after it, or until a later item is settled. With a lowest of -12 dB and a fall of 0.5 dB a sample, a level of 0 dB waits for 24 samples, and with a lowest of -96 dB it waits for 192. Declare it as high as you truly can. If it's minus infinity or the least Int, items may wait until the finish, as they may while the gaps allow no fall.
+**The lowest ceiling sets the wait.** `lowest` is the lowest ceiling that any item will have, such as 0 for speeds. The plan assumes that such a ceiling could come next, after a gap that allows no fall at all. So an item waits until there's room to fall from its value to `lowest` across the gaps that have arrived after it, or until a later item is settled. With a lowest of -12 dB and a fall of 0.5 dB a sample, a level of 0 dB waits for 24 samples, and with a lowest of -96 dB it waits for 192. Declare it as high as you truly can. If it's minus infinity or the least Int, items may wait until the finish, as they may while the gaps allow no fall. **A ratio never falls to 0,** so with a limit such as `gain * 1.01` and a lowest of 0, items may wait until the finish too. Declare a small gain, such as 0.001, instead.
 
 A plan keeps its functions, so they have to be named ones and not closures. To fix some of their arguments, write `faster(_, _, rate)`. For speeds:
 
@@ -158,7 +158,7 @@ A call that fails leaves the plan as it was, so a refused item uses up no number
 | `:broken_promise(gap)` | The value before this gap was handed out, and can't fall in time after all. `fall_from` gave less for a higher value, there or at a later gap. |
 | `:finished` | An item was added after the finish. |
 
-Adding takes constant time on average. A take's time, and the plan's memory, go with the number of items waiting, so if many wait, take once for each block and not for each item. Ten million items in blocks of 256 take about 0.2 s (bench/main.stet).
+Adding takes constant time on average, and the plan's memory goes with the number of items waiting. A take may look at all of those, so if many wait, take once for each block and not for each item. But if no ceiling has been lowered since the last take, and no gap added since then allows any fall to `lowest` from above it, a take's time goes with just the new items and those that it hands out. That's the case with a lowest of minus infinity and finite falls, or of 0 and ratios. Ten million items in blocks of 256 take about 0.2 s (bench/main.stet).
 
 ### Lowering a ceiling
 A sensor may see a jam after its item has been queued. `plan.lower_ceiling(item, ceiling)` gives a waiting item a new ceiling, and the plan goes on as if it had been added with that one. It works for both kinds of limit, and hands out nothing itself.

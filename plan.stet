@@ -103,7 +103,8 @@ pub type Plan<V: Ordered + Plain, G: Owned> {
 
   added: Size = 0,
   handed_out: Size = 0,
-  open: phases.Open? = none,  // The phase that ends at the last item handed out.
+  added_by_last_take: Size = 0,  // This goes back to 0 when a ceiling is lowered.
+  open: phases.Open? = none,     // The phase that ends at the last item handed out.
   is_finished: Bool = false,
 
   // This is only for the claims, whose terms are in proofs/plan_proof.stet. It takes no memory.
@@ -233,6 +234,7 @@ pub fn Plan.lower_ceiling(edit self, item: Int, ceiling: V) fails LowerProblem {
   entries = @swept_again(at, ceiling)
   if not @can_fall_to(at, ceiling) { fail :too_late(item) }
   @window = entries
+  @added_by_last_take = 0
   @history = proof_only(@history.lowering(item, ceiling))
 }
 
@@ -275,7 +277,9 @@ pub fn Plan.take_settled(edit self) -> Batch<V> fails PlanProblem {
     cause_is_passed_back(whole, @start(), @start() + count - 1)
   }
 
-  @hand_out(count)
+  batch = @hand_out(count)
+  @added_by_last_take = @added
+  batch
 }
 
 // Ends the list, and hands out all that's left.
@@ -459,6 +463,9 @@ fn Plan.count_settled(self) -> Size fails PlanProblem {
 
     if at < @gaps.size { worst = @fall_across(at, worst) }
     if @window[at].value <= worst { return at + 1 }
+
+    // The last take started here from the same worst value, and left no settled item waiting.
+    if @start() + at + 1 == @added_by_last_take and worst <= @lowest { return 0 }
   }
 
   0
