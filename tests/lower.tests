@@ -126,6 +126,17 @@ test "a ceiling that can only just be reached is in time" {
       + "falling 2-3 by 3, falling 3-4 by 4, falling 4-5 by 5"
 }
 
+test "a ceiling far down the queue is too late by one, and then in time" {
+  var plan = plan_of([20; 41], rise: 1, fall: 1)
+  expect told(plan.take_settled()) == List.filled_by(21, at => "{at}: 20 ({at})").join(", ")
+  expect plan.lower_ceiling(35, 4) fails :too_late(35)
+  plan.lower_ceiling(35, 5)
+
+  answers = List.filled_by(20, at => "{21 + at}: {5 + (at - 14).abs()} (35)").join(", ")
+  expect told(plan.finish())
+    == "{answers}, holding 0-20 by 0, falling 20-35 by 35, rising 35-40 by 35"
+}
+
 test "what has to fall is the value that was handed out, and not its ceiling" {
   var plan = plan_of([0, 9, 9, 9], rise: 2, fall: 1)
   expect told(plan.take_settled()) == "0: 0 (0), 1: 2 (0)"

@@ -73,7 +73,29 @@ fn ratios() {
   check_takes("ratios", lookahead.start_plan_by(0.0, times, times), items, 1.01, whole)
 }
 
+const queue_size = 1_000_000
+
+fn slow_queue(name: Str, item_at: fn(Int) -> Int) {
+  var plan = lookahead.start_plan(0)
+  for _ in 0..queue_size {
+    plan.add(Item { ceiling: 100 }, Amounts { rise: 1, fall: 1 })
+  }
+
+  start = Clock.monotonic()
+  for turn in 0..queue_size {
+    plan.lower_ceiling(item_at(turn), 50) catch problem { panic("{problem}") }
+    if Clock.monotonic() - start > 15s { panic("lowering was too slow") }
+  }
+
+  Console.print("{name}: {Clock.monotonic() - start}")
+  items = List.filled(queue_size, Item { ceiling: 50 })
+  whole = lookahead.highest(items, _ => 1, _ => 1) catch problem { panic("{problem}") }
+  check_answers(plan.finish(), whole)
+}
+
 fn main() {
+  slow_queue("first to last", turn => turn)
+  slow_queue("last to first", turn => queue_size - 1 - turn)
   silence()
   ratios()
 }
