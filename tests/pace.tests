@@ -51,3 +51,57 @@ test "while no new gap allows a fall to the lowest, a take only looks at what's 
   plan.add(Item { ceiling: lowest }, gap)
   expect plan.take_settled().answers.size > queue_size and plan.waiting() == 0
 }
+
+// Every item waits, except for the first if `is_under_way`. The gaps after the first allow a step
+// of 1.
+fn queue_of(ceiling_at: fn(Int) -> F64, is_under_way: Bool) -> Plan<F64, Gap> {
+  var plan = lookahead.start_plan_by(-1e9, reach, reach)
+  for item in 0..queue_size {
+    plan.add(Item { ceiling: ceiling_at(item) }, Gap { amount: if item == 1 { 2e9 } else { 1.0 } })
+  }
+
+  if is_under_way { expect plan.take_settled().answers.size == 1 }
+  plan
+}
+
+type Order = forward | backward | shuffled
+
+// The items from `first` on.
+fn in_order(first: Int, order: Order) -> List<Int> {
+  var items = List.filled_by(queue_size - first, at => first + at), rng = random.new(1)
+  match order {
+    :forward => {}
+    :backward => items.reverse()
+    :shuffled => rng.shuffle(edit items)
+  }
+
+  items
+}
+
+test "a new ceiling in a level queue only looks at its own ramps" {
+  var plan = queue_of(_ => 9.0, each(false, true)), rng = random.new(1)
+  for item in in_order(1, each(Order.all)) { plan.lower_ceiling(item, F64(rng.below(9))) }
+}
+
+// One ramp climbs from item 1 to the end, far under the ceilings.
+fn long_climb(is_under_way: Bool) -> Plan<F64, Gap> {
+  queue_of(item => if item == 1 { 1.0 } else { 1e8 }, is_under_way)
+}
+
+test "one that stays above its item's value doesn't follow the ramp that it's on" {
+  var plan = long_climb(each(false, true))
+  for item in in_order(2, each(Order.all)) { plan.lower_ceiling(item, F64(item) + 0.5) }
+}
+
+test "nor does one that dips just under the top of that ramp" {
+  var plan = long_climb(each(false, true))
+  for item in in_order(2, :backward) { plan.lower_ceiling(item, F64(item) - 3.0) }
+}
+
+test "a ceiling that's refused doesn't look at the whole queue either" {
+  var plan = lookahead.start_plan_by(0.0, reach, reach)
+  for _ in 0..20 { plan.add(Item { ceiling: 9.0 }, Gap { amount: 1.0 }) }
+  first = plan.take_settled().answers.size
+  for _ in 0..queue_size { plan.add(Item { ceiling: 9.0 }, Gap {}) }
+  for _ in 0..queue_size { expect plan.lower_ceiling(first, 1.0) fails :too_late(_) }
+}
