@@ -11,7 +11,7 @@
 8. Whenever I take from a running plan, and whatever I add or lower later, the values, causes, phases and conflicts that it hands out are exactly those of the whole list, given my promise. In that list, each item has the lowest ceiling that was accepted for it.
 9. A take leaves no settled item waiting. An item is settled once no later items could change its value or its cause, even if the next gap allows no fall at all.
 10. An add, a change of ceiling, a take or a finish that fails leaves the plan as it was.
-11. Adding takes constant time on average. The time of a take or a change of ceiling, and a plan's memory, go at most with the number of items waiting. If no ceiling has been lowered since the last take, and no gap added since then allows any fall to the lowest from above it, a take's time goes with just the new items and those that it hands out.
+11. Adding takes constant time on average. A change of ceiling takes time that goes with the ramps down to that item and up from it, however many other items wait. A take's time and a plan's memory go at most with the number of items waiting. If no ceiling has been lowered since the last take, and no gap added since then allows any fall to the lowest from above it, a take's time goes with just the new items and those that it hands out.
 12. Once a new ceiling has been accepted, its item is never handed out above it. One that comes too late is refused, and the item keeps its old one, since succeeding with a higher ceiling would hide the danger.
 13. After any accepted add or new ceiling, the limit on falling across the gap before each waiting item gives good answers for the lowest ceiling, and for the most that the item can rise to.
 

@@ -201,7 +201,7 @@ A refusal leaves the plan as it was. It's a `LowerProblem`, which prints as a se
 | `:too_late(item)` | The last value that was handed out can't fall to the new ceiling by this item. |
 | `:bad_rise(gap)`, `:bad_fall(gap)` | This item or a later one would have been refused for this gap, had the item come with the new ceiling. Or `fall_from` gave a bad answer on the way down to it, from the last value that was handed out. |
 
-The call's time goes with the number of items waiting.
+The call's time goes with the ramps down to the item and up from it, however many other items wait. Lowering each of a million items from 100 to 50, in steps of 1, takes about 0.3 s. Where the gaps allow no rise, the ramp up takes in every later item that the new ceiling holds down, so lower such a stretch from its last item to its first.
 
 ## What's proved
 The proofs cover Int, F64 and F32, with any limits and lists of any length. For `highest_by` and `start_plan_by` they also cover pairs of an Int and an F64.

@@ -219,7 +219,7 @@ pub fn Plan.lower_ceiling(edit self, item: Int, ceiling: V) fails LowerProblem {
       and (ceiling < (old @history).items[item].ceiling or identical(self, old self))
   }
 
-  claim if (old self).is_safe() { @is_safe() }
+  claim if (old self).is_safe() and (old self).has_risen() { @is_safe() and @has_risen() }
   claim if (old self).is_right() { @is_right() }
   claim if (old self).has_good_gaps() { @has_good_gaps() }
 
@@ -231,9 +231,9 @@ pub fn Plan.lower_ceiling(edit self, item: Int, ceiling: V) fails LowerProblem {
 
   at = item - @start()
   if ceiling >= @window[at].ceiling { return }
-  entries = @swept_again(at, ceiling)
+  ramp = @ramp_up(at, ceiling)
   if not @can_fall_to(at, ceiling) { fail :too_late(item) }
-  @window = entries
+  @window[at..at + ramp.size].copy_from(ramp)
   @added_by_last_take = 0
   @history = proof_only(@history.lowering(item, ceiling))
 }
@@ -377,7 +377,7 @@ fn Plan.can_fall_to(self, last: Size, ceiling: V) -> Bool fails LowerProblem {
       prove most <= whole.values[@start() + at + 1]
       prove most < @window[at].value
       prove most < @window[at + 1].ceiling
-      prove @is_risen_at(at + 1, @window)
+      prove @is_risen_from(@window[at], at + 1, @window[at + 1])
     }
 
     // The ramp down to the new ceiling starts here, so it asks nothing of the items before.
@@ -390,34 +390,40 @@ fn Plan.can_fall_to(self, last: Size, ceiling: V) -> Bool fails LowerProblem {
   @window[0].value <= most
 }
 
-// The window as the forward sweep would have left it, had the item at `first` come with this
-// ceiling. It's a copy, since a limit may give a bad answer partway.
-fn Plan.swept_again(self, first: Size, ceiling: V) -> List<Entry<V>> fails LowerProblem {
+// The window's items from `first` on, as the forward sweep would have left them had that one come
+// with this ceiling. They stop where the rest would be as they are. It's a copy, since a limit may
+// give a bad answer partway.
+fn Plan.ramp_up(self, first: Size, ceiling: V) -> List<Entry<V>> fails LowerProblem {
   require first < @window.size
-  claim if succeeds { @is_swept_again(first, ceiling, @window.size, result) }
+  claim if succeeds { @is_ramp_up(first, ceiling, result) and result.size > 0 }
+  claim if succeeds and @has_risen() and @is_lower(first, ceiling) { @is_rejoined(first, result) }
   claim if fails problem {
     if @is_lower(first, ceiling) { @has_bad_limit(problem) }
   }
 
   start = @start()
-  var entries = copy @window
-  entries[first].ceiling = ceiling
-  for at in first..entries.size {
-    invariant @is_swept_again(first, ceiling, at, entries)
+  var ramp = List<Entry<V>>()
+  for at in first..@window.size {
+    invariant @is_ramp_up(first, ceiling, ramp) and ramp.size == at - first
 
-    var entry = at_ceiling(start + at, entries[at].ceiling, entries[at].floor)
+    was = @window[at]
+    var entry = at_ceiling(start + at, if at == first { ceiling } else { was.ceiling }, was.floor)
     if at > 0 {
-      before = entries[at - 1]
+      before = ramp.last() else @window[at - 1]
       reach = @rise_to(@gaps[at - 1], before.value)
       if not can_hold(before.value, reach) { fail :bad_rise(start + at - 1) }
       if reach < entry.value { entry = entry.held_by(before, reach) }
       if not @is_fall_good(@gaps[at - 1], entry.value) { fail :bad_fall(start + at - 1) }
     }
 
-    entries[at] = entry
+    ramp.push(entry)
+
+    // An item passes on nothing new if it stays under its new ceiling, or at its old one.
+    if at == first and entry.is_held() { break }
+    if at > first and not entry.is_held() and not was.is_held() { break }
   }
 
-  entries
+  ramp
 }
 
 // How many of the window's items are settled. The worst that can come is the lowest ceiling, after
@@ -607,6 +613,8 @@ fn Plan.close_phases(edit self, entries: [Entry<V>]) -> List<Phase> {
 fn at_ceiling<V: Plain>(item: Size, ceiling: V, floor: V?) -> Entry<V> {
   Entry { value: ceiling, cause: item, cause_ceiling: ceiling, ceiling, floor }
 }
+
+fn Entry.is_held<V: Ordered + Plain>(self) -> Bool { @value < @ceiling }
 
 // The same item, held down to `reach` by whatever holds its neighbor down.
 fn Entry.held_by<V: Plain>(self, neighbor: Entry<V>, reach: V) -> Entry<V> {

@@ -149,16 +149,14 @@ internal spec fn Plan.is_safe(self) -> Bool {
     }
 }
 
-// This entry is one step of the forward sweep from the one before.
-spec fn Plan.is_risen_at(self, at: Int, entries: [Entry<V>]) -> Bool {
-  if not (0 <= at < entries.size and at <= @gaps.size) { return false }
-  entry = entries[at]
+// As the window's item `at`, this entry is one step of the forward sweep from the one before.
+spec fn Plan.is_risen_from(self, before: Entry<V>, at: Int, entry: Entry<V>) -> Bool {
+  if not (0 <= at <= @gaps.size) { return false }
   is_at_ceiling = identical(entry.value, entry.ceiling)
     and entry.cause == @start() + at
     and identical(entry.cause_ceiling, entry.ceiling)
   if at == 0 { return @handed_out > 0 or is_at_ceiling }
 
-  before = entries[at - 1]
   reach = @rise_to(@gaps[at - 1], before.value)
   plan_rules.lets_hold(before.value, reach)
     and if reach < entry.ceiling {
@@ -171,24 +169,28 @@ spec fn Plan.is_risen_at(self, at: Int, entries: [Entry<V>]) -> Bool {
 }
 
 spec fn Plan.has_risen(self) -> Bool {
-  every at in 0..@window.size { @is_risen_at(at, @window) }
+  every at, entry in @window { @is_risen_from(@window[max(at - 1, 0)], at, entry) }
 }
 
-// These are the window's items with a new ceiling at `first`, and the forward sweep has been from
-// there up to `end`.
-spec fn Plan.is_swept_again(self, first: Size, ceiling: V, end: Int, entries: [Entry<V>]) -> Bool {
-  entries.size == @window.size and every at, entry in entries {
-    identical(entry.ceiling, if at == first { ceiling } else { @window[at].ceiling })
+// These are the window's items from `first` on, swept again with a new ceiling for that one.
+spec fn Plan.is_ramp_up(self, first: Size, ceiling: V, ramp: [Entry<V>]) -> Bool {
+  first + ramp.size <= @window.size and every i, entry in ramp {
+    at = first + i
+    identical(entry.ceiling, if i == 0 { ceiling } else { @window[at].ceiling })
       and identical(entry.floor, @window[at].floor)
-      and (if at < first { identical(entry, @window[at]) })
-      and if first <= at < end {
-        @is_risen_at(at, entries)
-          and (if at > 0 {
-            plan_rules.lets_hold(entry.value, @fall_from(@gaps[at - 1], entry.value))
-          })
-          and if @is_lower(first, ceiling) { entry.value == entry.value and @lowest <= entry.value }
-      }
+      and @is_risen_from(if i == 0 { @window[max(at - 1, 0)] } else { ramp[i - 1] }, at, entry)
+      and (if at > 0 {
+        plan_rules.lets_hold(entry.value, @fall_from(@gaps[at - 1], entry.value))
+      })
+      and if @is_lower(first, ceiling) { entry.value == entry.value and @lowest <= entry.value }
   }
+}
+
+// The ramp runs to the window's end, or to an item whose value and cause it leaves as they were.
+spec fn Plan.is_rejoined(self, first: Size, ramp: [Entry<V>]) -> Bool {
+  entry = ramp.last() else return false
+  end = first + ramp.size
+  end >= @window.size or identical(entry, Entry { ..@window[end - 1], ceiling: entry.ceiling })
 }
 
 // What the backward sweep has made of the window's first items, once it has crossed the gaps from
