@@ -141,7 +141,7 @@ fn main() {
 2 settled, and 1 waiting
 ```
 
-They may be asked, repeatedly, about any value from `lowest` up to the item's ceiling, and your promise has to hold for all of those. If you break it, a take or the finish may fail, but never hands out a step that breaks a limit.
+They may be asked, repeatedly, about any value from `lowest` up to the item's ceiling, and your promise has to hold for all of those. It includes giving equal answers for equal values, such as 0.0 and -0.0. If you break it, a take or the finish may fail, but never hands out a step that breaks a limit.
 
 **A bad gap is refused while you can still mend it.** An add asks `fall_from` about two values: `lowest`, and the most that the new item can rise to under its own ceiling and those before it. If either answer is NaN, or less than the value, the add is refused.
 

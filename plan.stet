@@ -439,7 +439,7 @@ fn Plan.count_settled(self) -> Size fails PlanProblem {
     }
   }
 
-  claim if succeeds { @could_all_change(max(result, @first_waiting())) }
+  claim if succeeds and @is_last_take_current() { @could_all_change(max(result, @first_waiting())) }
   claim if fails problem {
     problem is :bad_fall(_) and if @is_safe() { @is_to_blame(problem) }
   }
@@ -462,8 +462,8 @@ fn Plan.count_settled(self) -> Size fails PlanProblem {
     // And the worst that can come takes it just there.
     invariant @could_all_change(at)
     invariant every whole: Whole<V, G> {
-      if @is_part_of(whole) and @has_worst_next(whole) and at < @window.size {
-        identical(worst, whole.values[@start() + at])
+      if @is_part_of(whole) and @is_lowest_by(@added, whole) and at < @window.size {
+        worst == whole.values[@start() + at]
       }
     }
 
@@ -471,7 +471,24 @@ fn Plan.count_settled(self) -> Size fails PlanProblem {
     if @window[at].value <= worst { return at + 1 }
 
     // The last take started here from the same worst value, and left no settled item waiting.
-    if @start() + at + 1 == @added_by_last_take and worst <= @lowest { return 0 }
+    if @start() + at + 1 == @added_by_last_take and worst <= @lowest {
+      prove every whole: Whole<V, G> {
+        if @is_last_take_current() and @is_part_of(whole) and @is_lowest_by(@added, whole) {
+          are_caused_later(@handed_out, @added, whole)
+        }
+      } by {
+        prove worst == whole.values[@start() + at]
+        prove @is_lowest_by(@added_by_last_take, whole)
+        prove are_caused_later(@start() + at, @added, whole)
+        prove every earlier in @handed_out..@start() + at {
+          whole.causes[earlier] == whole.causes[@start() + at]
+        } by {
+          cause_is_passed_back(whole, earlier, @start() + at)
+        }
+      }
+
+      return 0
+    }
   }
 
   0

@@ -159,6 +159,20 @@ pub spec fn keeps_promise<V: Ordered + Plain, G: Owned>(
   }
 }
 
+// The rest of the promise: it makes no difference which of two equal values is fallen to, such as
+// 0.0 and -0.0. Only the claim that a take leaves nothing settled needs this.
+pub spec fn treats_equals_alike<V: Ordered + Plain, G: Owned>(
+  gaps: [G],
+  values: [V],
+  fall_from: pure fn(G, V) -> V uses nothing,
+) -> Bool {
+  gaps.size == max(values.size - 1, 0) and every at, gap in gaps {
+    every equal: V {
+      if equal == values[at + 1] { fall_from(gap, equal) == fall_from(gap, values[at + 1]) }
+    }
+  }
+}
+
 // A whole list, and what the two sweeps make of it.
 pub spec data Whole<V, G> {
   items: List<Item<V>>,

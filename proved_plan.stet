@@ -280,6 +280,7 @@ spec fn fall_by_amount<V: Level>(gap: Amounts<V>, after: V) -> V { after.plus(ga
 proof fn amounts_keep_promise<V: Level>(lowest: V, gaps: [Amounts<V>], values: [V]) {
   claim if gaps.size == max(values.size - 1, 0) and every gap in gaps { gap.fall >= 0 } {
     keeps_promise(lowest, gaps, values, fall_by_amount)
+      and treats_equals_alike(gaps, values, fall_by_amount)
   }
 }
 

@@ -320,7 +320,7 @@ spec fn Plan.follows_phases(self, whole: Whole<V, G>) -> Bool {
 // Whatever is added later, or lowered in time, what has been handed out is what the whole list
 // gives.
 internal spec fn Plan.is_right(self) -> Bool {
-  @is_safe() and @has_risen() and every whole: Whole<V, G> {
+  @is_safe() and @has_risen() and @is_last_take_current() and every whole: Whole<V, G> {
     if @could_lower_to(whole) {
       @follows(@first_waiting(), whole)
         and if @is_in_time(whole) { @has_answered(whole) and @follows_phases(whole) }
@@ -410,12 +410,38 @@ spec fn Plan.has_worst_next(self, whole: Whole<V, G>) -> Bool {
     and identical(@fall_from(whole.gaps[@added - 1], @lowest), @lowest)
 }
 
-// If that happened, each of the window's items from `first` on would have a cause that's yet to
-// come.
+// The whole list is down to the lowest ceiling by the item before `end`. A take may find that from
+// a value that's only equal to the lowest, as 0.0 is to -0.0.
+spec fn Plan.is_lowest_by(self, end: Int, whole: Whole<V, G>) -> Bool {
+  0 < end <= whole.values.size
+    and whole.values[end - 1] <= @lowest
+    and plan_rules.treats_equals_alike(whole.gaps, whole.values, @fall_from)
+}
+
+// Each of these items has a cause that comes after them all.
+spec fn are_caused_later<V: Ordered + Plain, G: Owned>(
+  first: Int,
+  end: Int,
+  whole: Whole<V, G>,
+) -> Bool {
+  0 <= first and every at in first..end { at < whole.causes.size and whole.causes[at] >= end }
+}
+
+// If that happened by the last item added, each of the window's items from `first` on would have a
+// cause that's yet to come.
 spec fn Plan.could_all_change(self, first: Size) -> Bool {
   every whole: Whole<V, G> {
-    if @is_part_of(whole) and @has_worst_next(whole) {
-      every at in @start() + first..@added { at < whole.causes.size and whole.causes[at] >= @added }
+    if @is_part_of(whole) and @is_lowest_by(@added, whole) {
+      are_caused_later(@start() + first, @added, whole)
+    }
+  }
+}
+
+// The same still goes for the items that the last take left waiting.
+spec fn Plan.is_last_take_current(self) -> Bool {
+  @added_by_last_take <= @added and every whole: Whole<V, G> {
+    if @could_become(whole) and @is_lowest_by(@added_by_last_take, whole) {
+      are_caused_later(@handed_out, @added_by_last_take, whole)
     }
   }
 }
@@ -423,8 +449,10 @@ spec fn Plan.could_all_change(self, first: Size) -> Bool {
 // No item that waits is settled, since a later item could still become its cause.
 spec fn Plan.has_none_settled(self) -> Bool {
   every whole: Whole<V, G> {
-    if @could_become(whole) and @has_worst_next(whole) {
-      every at in @handed_out..@added { at < whole.causes.size and whole.causes[at] >= @added }
+    if @could_become(whole)
+        and @has_worst_next(whole)
+        and plan_rules.treats_equals_alike(whole.gaps, whole.values, @fall_from) {
+      are_caused_later(@handed_out, @added, whole)
     }
   }
 }
