@@ -220,6 +220,7 @@ If you give your own functions, a rule marked † holds only if you keep your pr
 - The phases cover every gap once, in order, and each is as long as it can be. Each has the direction and the cause that [What you get](#what-you-get) describes.
 
 **For a running plan,** after any calls in any order (plan_rules.stet and proved_plan.stet):
+- A new plan is empty, and accepts any first item that's good. It keeps the `lowest` that you gave it, which is only refused if it's NaN.
 - Items are handed out once each and in order, and a finish that succeeds leaves none.
 - No value is above its ceiling or under its floor, and no step breaks a limit, even between two takes.
 - Whatever is added or lowered later, the values, causes and phases are those of the whole list. † That means what `highest` or `highest_by` gives, if it succeeds, with the ceilings as lowered and the floors left out.
@@ -237,7 +238,6 @@ If you give your own functions, a rule marked † holds only if you keep your pr
 **For both,** each call ends and never panics, as long as that's true of your functions and there's enough memory. For a plan, that's proved for up to 2^48 calls.
 
 The proofs stop at these points.
-- The rules for a plan don't cover how it starts. That a new plan is open to items, and keeps the `lowest` that you gave it, is only tested.
 - A plan that has failed may never recover. If `fall_from` is bad only for a value between the two that an add asks about, every take and the finish may fail.
 - A float's step is measured by the rounded `value + amount`, so it can pass the amount by a rounding error, which at worst doubles it. A sum that overflows is infinity. An Int's is exact.
 - The proofs allow for any answers from your functions. Whether your formula is right is up to you.

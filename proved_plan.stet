@@ -49,6 +49,17 @@ fn without_floors<V: Plain>(items: [Item<V>]) -> List<Item<V>> {
   items.map(item => Item { ceiling: item.ceiling })
 }
 
+fn new_plan<V: Level>(lowest: V) -> Plan<V, Amounts<V>> {
+  claim fails == (lowest != lowest)
+  claim if succeeds {
+    result.is_new() and result.waiting() == 0 and result.has_lowest(lowest)
+  }
+
+  claim if succeeds { result.accepts_first_item(lowest) }
+
+  lookahead.start_plan(lowest)
+}
+
 fn compare<V: Level>(
   lowest: V,
   calls: [Call<V, Amounts<V>>],
@@ -58,7 +69,7 @@ fn compare<V: Level>(
   claim never panics
   claim terminates
   claim fails == (lowest != lowest)
-  claim if succeeds { result.plan.is_safe() }
+  claim if succeeds { result.plan.is_safe() and result.plan.has_lowest(lowest) }
   claim if succeeds { result.plan.has_good_gaps() }
   claim if succeeds { result.keeps_new_ceilings() }
   claim if succeeds
@@ -81,7 +92,7 @@ fn compare<V: Level>(
     }
   }
 
-  var plan = lookahead.start_plan(lowest)
+  var plan = new_plan(lowest)
   accepted = make_calls(edit plan, calls)
   bare = without_floors(items)
   profile = lookahead.highest(
@@ -169,6 +180,17 @@ fn fall_by_table<V: Keyed>(limits: Limits<V>, after: V) -> V {
   limits.fall_from.get(after.key()) else after
 }
 
+fn new_plan_by<V: Keyed>(lowest: V) -> Plan<V, Limits<V>> {
+  claim fails == (lowest != lowest)
+  claim if succeeds {
+    result.is_new() and result.waiting() == 0 and result.has_lowest(lowest)
+  }
+
+  claim if succeeds { result.accepts_first_item(lowest) }
+
+  lookahead.start_plan_by(lowest, rise_by_table, fall_by_table)
+}
+
 fn compare_by<V: Keyed>(
   lowest: V,
   calls: [Call<V, Limits<V>>],
@@ -178,7 +200,7 @@ fn compare_by<V: Keyed>(
   claim never panics
   claim terminates
   claim fails == (lowest != lowest)
-  claim if succeeds { result.plan.is_safe() }
+  claim if succeeds { result.plan.is_safe() and result.plan.has_lowest(lowest) }
   claim if succeeds { result.plan.has_good_gaps() }
   claim if succeeds { result.keeps_new_ceilings() }
   claim if succeeds
@@ -195,7 +217,7 @@ fn compare_by<V: Keyed>(
     }
   }
 
-  var plan: Plan<V, Limits<V>> = lookahead.start_plan_by(lowest, rise_by_table, fall_by_table)
+  var plan = new_plan_by(lowest)
   accepted = make_calls(edit plan, calls)
   bare = without_floors(items)
   profile = lookahead.highest_by(

@@ -1,6 +1,19 @@
 // Why a running plan obeys the rules.
 part of lookahead
 
+// It's open to items, and has neither accepted nor handed out anything.
+internal spec fn Plan.is_new(self) -> Bool {
+  History { items, gaps, answers, phases } = @history
+  not @is_finished
+    and @added == 0
+    and items.size == 0
+    and gaps.size == 0
+    and answers.size == 0
+    and phases.size == 0
+}
+
+internal spec fn Plan.has_lowest(self, lowest: V) -> Bool { identical(@lowest, lowest) }
+
 spec fn Plan.can_add(self, item: Item<V>, gap: G?) -> Bool {
   not @is_finished
     and rules.is_number(item)
@@ -11,6 +24,15 @@ spec fn Plan.can_add(self, item: Item<V>, gap: G?) -> Bool {
         and plan_rules.lets_hold(before.value, @rise_to(brought, before.value))
         and @is_good_gap(brought, @most_after(before, brought, item))
     }
+}
+
+// An add would have no reason to refuse a good item that comes without a gap.
+internal spec fn Plan.accepts_first_item(self, lowest: V) -> Bool {
+  every item: Item<V> {
+    if rules.is_number(item) and lowest <= item.ceiling {
+      every problem: PlanProblem { not @is_refusal(problem, item, none) }
+    }
+  }
 }
 
 // The most that the next item can rise to, under its own ceiling and those before it.
