@@ -160,6 +160,8 @@ A call that fails leaves the plan as it was, so a refused item uses up no number
 
 Adding takes constant time on average, and the plan's memory goes with the number of items waiting. A take may look at all of those, so if many wait, take once for each block and not for each item. But if no ceiling has been lowered since the last take, and no gap added since then allows any fall to `lowest` from above it, a take's time goes with just the new items and those that it hands out. That's the case with a lowest of minus infinity and finite falls, or of 0 and ratios. Ten million items in blocks of 256 take about 0.2 s (bench/main.stet).
 
+**A program that says `must not panic` can't be released if it adds to a plan.** The plan counts its items, and nothing proves that a program stops before that count overflows. Say `must only panic explicitly` instead, which lets a count keep its guard.
+
 ### Lowering a ceiling
 A sensor may see a jam after its item has been queued. `plan.lower_ceiling(item, ceiling)` gives a waiting item a new ceiling, and the plan goes on as if it had been added with that one. It works for both kinds of limit, and hands out nothing itself.
 

@@ -1,6 +1,7 @@
 #!/bin/sh
 # Runs each program in README.md, in a project that has added the package. Where a block of text
-# follows a program, that has to be just what it prints.
+# follows a program, that has to be just what it prints. It also checks what README.md says of the
+# two declarations about panics.
 set -eu
 
 package=$PWD
@@ -26,4 +27,20 @@ done
 
 for expected in ../example*.out; do
   diff "$expected" "${expected%.out}.got"
+done
+
+release_under() {
+  { printf '%s\n\n' "$1"; cat "$2"; } >src/main.stet
+  stet release >release.log 2>&1
+}
+
+for example in ../example*.txt; do
+  release_under 'must only panic explicitly' "$example" || { cat release.log; exit 1; }
+  if grep -q 'plan\.add' "$example"; then
+    if release_under 'must not panic' "$example"; then
+      echo "$example was released under 'must not panic', so README.md is out of date"
+      exit 1
+    fi
+    grep -q '`add` may panic' release.log
+  fi
 done
