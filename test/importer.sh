@@ -31,4 +31,6 @@ a long wait: 10000000 at once, and then 10000000 singly
 many changes: 9999900 out, and 100 waiting
 a long change: a value that was handed out can't fall to the new ceiling for item 9999999 in time
   1 out, and then 10000000
+a long ramp:
+  rising 0-9999999 for item 0
 END

@@ -97,7 +97,7 @@ fn many_changes() {
   Console.print("many changes: {count} out, and {plan.waiting()} waiting")
 }
 
-// The first change sweeps over every item, and the other two look back over them all.
+// The last two changes look back over every item.
 fn long_change() {
   var plan = lookahead.start_plan(0)
   for _ in 0..=size { plan.add(Item { ceiling: size }, by_ones) }
@@ -106,6 +106,15 @@ fn long_change() {
   plan.lower_ceiling(last, 0) catch problem { Console.print("a long change: {problem}") }
   plan.lower_ceiling(size, 0)
   Console.print("  {out} out, and then {plan.take_settled().answers.size}")
+}
+
+// The ramp up from this change takes in every item.
+fn long_ramp() {
+  var plan = lookahead.start_plan(0)
+  for _ in 0..size { plan.add(Item { ceiling: size }, by_ones) }
+  plan.lower_ceiling(0, 0)
+  Console.print("a long ramp:")
+  print_phases(plan.finish().phases)
 }
 
 // A function can't fail with problems of two types, so each of these stops at its own.
@@ -119,4 +128,5 @@ fn main() {
   long_wait() catch problem { panic("{problem}") }
   many_changes() catch problem { panic("{problem}") }
   long_change() catch problem { panic("{problem}") }
+  long_ramp() catch problem { panic("{problem}") }
 }
