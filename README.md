@@ -228,7 +228,7 @@ If you give your own functions, a rule marked † holds only if you keep your pr
 - Whatever is added or lowered later, the values, causes and phases are those of the whole list. † That means what `highest` or `highest_by` gives, if it succeeds, with the ceilings as lowered and the floors left out.
 - An item is a conflict just if its value in the whole list is under its floor, and the conflict has the whole list's details. †
 - Each phase comes with the first item beyond its last, or at the finish. †
-- A take leaves an item waiting only if a later item could still become its cause. † The lowest ceiling would, if it came next after a gap that allows no fall.
+- A take leaves an item waiting only if a later item could still become its cause. † The lowest ceiling would, if it came next after a gap that allows no fall. Here the promise includes equal answers for equal values.
 - An add is refused just when the table of `PlanProblem`s says so.
 - After any add or new ceiling, `fall_from` gives good answers at the gap before each waiting item, for `lowest` and for the most that the item can rise to.
 - A take or the finish fails only with `:bad_fall`, for a gap where your function really is bad, or with `:broken_promise`. The second can't happen if the whole list would be accepted. †
@@ -250,7 +250,9 @@ The tests compare the package with a search through every profile of short lists
 - The messages.
 - That your functions are asked about no other gap or value.
 - That the time stays in proportion to the list's length. test/importer.sh adds the package to a fresh program, and fails if lists of ten million items take minutes.
-- That it's never too late to lower the last item added, and that a bad answer from your functions fails `lower_ceiling`.
-- A running plan's time. The same script runs a hundred million items through one, lets ten million wait at once, and lowers a million ceilings.
+- That it's never too late to lower the last item added, and just which bad answers from your functions fail `lower_ceiling`.
+- That a take or the finish only fails with `:bad_fall` for a value between the two that an add asks about.
+- Which of the two declarations about panics a program can be released under.
+- A running plan's time. The same script runs a hundred million items through one, lets ten million wait at once, and lowers a million ceilings. test/pace.sh and tests/pace.tests fail if takes or new ceilings slow down while a long queue waits.
 
 A plan is also compared with the whole list after every take, and test/readme.sh runs this page's programs. Its memory was only measured by hand: a hundred million items took the same 14 MB as a million.
