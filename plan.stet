@@ -260,7 +260,6 @@ pub fn Plan.take_settled(edit self) -> Batch<V> fails PlanProblem {
   prove every whole: Whole<V, G> {
     if @is_right() and @could_become(whole) { @is_part_of(whole) }
   } by {
-    prove @could_lower_to(whole)
     follows_while_shared(self, @window.size, whole)
   }
 
@@ -479,7 +478,6 @@ fn Plan.count_settled(self) -> Size fails PlanProblem {
       } by {
         prove worst == whole.values[@start() + at]
         prove @is_lowest_by(@added_by_last_take, whole)
-        prove are_caused_later(@start() + at, @added, whole)
         prove every earlier in @handed_out..@start() + at {
           whole.causes[earlier] == whole.causes[@start() + at]
         } by {
