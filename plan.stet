@@ -311,6 +311,10 @@ pub fn Plan.finish(edit self) -> Batch<V> fails PlanProblem {
   if @open.take() is some(open) { batch.phases.push(open.phase) }
   @is_finished = true
   @history = proof_only(history.handing_out(batch))
+
+  // The proof is found without these steps, but only by a long search.
+  prove if (old self).is_right() { @is_safe() and @has_risen() }
+  prove if (old self).is_right() { @is_last_take_current() }
   batch
 }
 
