@@ -1,7 +1,7 @@
 // A bad limit on falling is refused while the caller can still mend the gap.
 import lookahead { Item, Plan }
 import random
-import ./plan { faster, told }
+import ./helpers { faster, steady, told }
 
 fn braking(distance: F64, speed: F64) -> F64 { faster(0.5 * distance, speed) }
 
@@ -31,14 +31,12 @@ test "a ceiling that the formula rounds to just under is refused, whether it's a
 }
 
 // Each gap brings its number.
-fn by_two(_gap: Int, value: Int) -> Int { value + 2 }
-
 fn bad_for_three(gap: Int, value: Int) -> Int {
   if gap == 0 and value <= 3 { 2 } else { value + 2 }
 }
 
 test "a new ceiling is refused for a later item's gap, but a value in between fails the finish" {
-  var plan = lookahead.start_plan_by(0, by_two, bad_for_three)
+  var plan = lookahead.start_plan_by(0, steady(_, _, 2), bad_for_three)
   plan.add(Item { ceiling: 9 })
   plan.add(Item { ceiling: 9 }, 0)
   expect plan.lower_ceiling(1, 3) fails :bad_fall(0)

@@ -1,14 +1,6 @@
 // Worked examples of lowering a ceiling, and what's refused.
-import lookahead { Amounts, Item, LowerProblem, Plan }
-import ./plan { faster, told }
-import ./plan_input { bad_at }
-
-// Every gap allows the same rise and fall, and the lowest ceiling is 0.
-fn plan_of(ceilings: [Int], rise: Int, fall: Int) -> Plan<Int, Amounts<Int>> {
-  var plan = lookahead.start_plan(0)
-  for ceiling in ceilings { plan.add(Item { ceiling }, Amounts { rise, fall }) }
-  plan
-}
+import lookahead { Amounts, Item, LowerProblem }
+import ./helpers { bad_at, faster, plan_of, steady, told }
 
 test "a lowered ceiling holds down the items on both sides, and can settle some" {
   var plan = plan_of([9; 5], rise: 3, fall: 2)
@@ -146,10 +138,8 @@ test "what has to fall is the value that was handed out, and not its ceiling" {
     == "2: 1 (2), 3: 3 (2), rising 0-1 by 0, falling 1-2 by 2, rising 2-3 by 2"
 }
 
-fn by_one(_bad: Int, value: Int) -> Int { value + 1 }
-
 test "a bad answer from rise_to partway along leaves every item as it was" {
-  var plan = lookahead.start_plan_by(0, bad_at, by_one)
+  var plan = lookahead.start_plan_by(0, bad_at, steady(_, _, 1))
   for ceiling in [0, 0, 9, 9, 9] {
     plan.add(Item { ceiling }, if ceiling == 0 { -1 } else { 9 })
   }
@@ -162,7 +152,7 @@ test "a bad answer from rise_to partway along leaves every item as it was" {
 }
 
 test "so does a bad answer from fall_from" {
-  var plan = lookahead.start_plan_by(0, by_one, bad_at)
+  var plan = lookahead.start_plan_by(0, steady(_, _, 1), bad_at)
   for ceiling in [0, 9, 9, 9, 9] { plan.add(Item { ceiling }, -1) }
   expect told(plan.take_settled()) == "0: 0 (0), 1: 1 (0), 2: 2 (0)"
 
@@ -172,7 +162,7 @@ test "so does a bad answer from fall_from" {
 }
 
 test "so does one on the way down from the last value that was handed out" {
-  var plan = lookahead.start_plan_by(0, by_one, bad_at)
+  var plan = lookahead.start_plan_by(0, steady(_, _, 1), bad_at)
   for _ in 0..6 { plan.add(Item { ceiling: 4 }, -1) }
   expect told(plan.take_settled()) == "0: 4 (0), 1: 4 (1)"
 
@@ -183,7 +173,7 @@ test "so does one on the way down from the last value that was handed out" {
 }
 
 test "a bad answer for a value that the item can't rise to doesn't refuse its ceiling" {
-  var plan = lookahead.start_plan_by(0, by_one, bad_at)
+  var plan = lookahead.start_plan_by(0, steady(_, _, 1), bad_at)
   plan.add(Item { ceiling: 0 })
   expect told(plan.take_settled()) == "0: 0 (0)"
 

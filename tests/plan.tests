@@ -1,29 +1,6 @@
 // Worked examples of a running plan.
-import lookahead { Amounts, Batch, Item, Plan }
-
-// An item is written as number: value (cause).
-pub fn told<V: Shown + Plain>(batch: Batch<V>) -> Text {
-  answers = batch.answers.map(answer => match answer {
-    :settled(settled) => "{settled.item}: {settled.value} ({settled.cause})"
-    :conflict(conflict) => "{conflict}"
-  })
-
-  phases = batch.phases.map(phase => {
-    "{phase.direction.name} {phase.first}-{phase.last} by {phase.cause}"
-  })
-
-  (answers + phases).join(", ")
-}
-
-// Adds an item that has no floor, and takes.
-fn after_adding<V: Ordered + Shown + Plain, G: Owned>(
-  edit plan: Plan<V, G>,
-  ceiling: V,
-  take gap: G,
-) -> Text {
-  plan.add(Item { ceiling }, gap)
-  told(plan.take_settled())
-}
+import lookahead { Amounts, Item }
+import ./helpers { after_adding, faster, moved, told }
 
 test "an item waits until even the lowest ceiling couldn't reach it" {
   var plan = lookahead.start_plan(0)
@@ -90,8 +67,6 @@ test "a level in decibels goes on after items are refused" {
   expect told(plan.finish()) == "falling 0-2 by 2"
 }
 
-pub fn faster(distance: F64, speed: F64) -> F64 { (speed * speed + distance).sqrt() }
-
 test "each gap brings the distance that a speed's limits need" {
   var plan = lookahead.start_plan_by(0.0, faster, faster)
   plan.add(Item { ceiling: 0.0 })
@@ -111,14 +86,12 @@ test "each gap brings the distance that a speed's limits need" {
   expect told(plan.finish()) == "falling 3-5 by 5"
 }
 
-fn up_by(amount: Int, before: Int) -> Int { before + amount }
-
 fn only_to_zero(amount: Int, after: Int) -> Int {
   if after == 0 { amount } else { after }
 }
 
 test "a broken promise fails, and doesn't hand out a step that breaks a limit" {
-  var plan = lookahead.start_plan_by(0, up_by, only_to_zero)
+  var plan = lookahead.start_plan_by(0, moved, only_to_zero)
   plan.add(Item { ceiling: 9 })
   expect after_adding(edit plan, 9, 9) == "0: 9 (0)"
 

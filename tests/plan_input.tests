@@ -1,5 +1,6 @@
 // What a running plan refuses.
 import lookahead { Amounts, Item, PlanProblem }
+import ./helpers { bad_at, moved, steady, up_a_gear }
 
 const by_ones = Amounts { rise: 1.0, fall: 1.0 }
 
@@ -45,11 +46,6 @@ test "a negative amount is refused even where adding it changes nothing" {
   expect plan.add(item, Amounts { ..by_ones, fall: -1.0 }) fails :bad_fall(0)
 }
 
-// A value is a gear and a speed in that gear, and each gap brings the speed in the next gear.
-fn up_a_gear(speed: F64, value: (Int, F64)) -> (Int, F64) { (value.0 + 1, speed) }
-
-fn moved(amount: Int, value: Int) -> Int { value + amount }
-
 test "a bad answer from rise_to fails the add" {
   var plan = lookahead.start_plan_by(0, moved, moved)
   plan.add(Item { ceiling: 5 })
@@ -72,15 +68,8 @@ test "so does a bad answer from fall_from, naming the gap from the plan's start"
   expect plan.waiting() == 1
 }
 
-// Each gap brings the one value that this gives a bad answer for.
-pub fn bad_at(bad: Int, value: Int) -> Int {
-  if value == bad { value - 1 } else { value + 1 }
-}
-
-fn by_five(_bad: Int, value: Int) -> Int { value + 5 }
-
 test "a bad answer for a value in between fails the finish, and the plan stays open" {
-  var plan = lookahead.start_plan_by(0, by_five, bad_at)
+  var plan = lookahead.start_plan_by(0, steady(_, _, 5), bad_at)
   for (ceiling, bad) in [(5, -1), (5, -1), (5, 2), (1, -1)] { plan.add(Item { ceiling }, bad) }
   expect plan.finish() fails :bad_fall(1)
   expect plan.waiting() == 4
@@ -88,7 +77,7 @@ test "a bad answer for a value in between fails the finish, and the plan stays o
 }
 
 test "or it fails the take, naming the gap from the plan's start" {
-  var plan = lookahead.start_plan_by(0, by_five, bad_at)
+  var plan = lookahead.start_plan_by(0, steady(_, _, 5), bad_at)
   for ceiling in [5, 5, 0] { plan.add(Item { ceiling }, -1) }
   expect plan.take_settled().answers.size == 3
 
