@@ -1,7 +1,64 @@
-// A bad limit on falling is refused while the caller can still mend the gap.
-import lookahead { Item, Plan }
+// What a running plan does with a gap that's missing, or has a bad limit. It's refused while the
+// caller can still mend it, unless it's only bad for a value that a take or the finish comes to.
+import lookahead { Amounts, Item, Plan }
 import random
-import ./helpers { faster, steady, told }
+import ./helpers { bad_at, faster, moved, steady, told, up_a_gear }
+
+const by_ones = Amounts { rise: 1.0, fall: 1.0 }
+
+test "a missing gap or a bad amount is named, and uses up no number" {
+  is_taken = each(false, true)
+  var plan = lookahead.start_plan(-12.0)
+  for number in 0..3 {
+    plan.add(Item { ceiling: -12.0 }, by_ones)
+    if is_taken { _ = plan.take_settled() }
+
+    next = Item { ceiling: 0.0 }
+    expect plan.add(next) fails :missing_gap(gap) and gap == number
+    for bad in [-1.0, F64.nan()] {
+      expect plan.add(next, Amounts { ..by_ones, rise: bad }) fails :bad_rise(gap) and gap == number
+      expect plan.add(next, Amounts { ..by_ones, fall: bad }) fails :bad_fall(gap) and gap == number
+    }
+
+    expect plan.waiting() == if is_taken { 0 } else { number + 1 }
+  }
+}
+
+test "the first item needs no gap, and one that it brings is ignored" {
+  var plan = lookahead.start_plan(0)
+  plan.add(Item { ceiling: 5 }, each(none, some(Amounts { rise: -1, fall: -1 })))
+  expect plan.waiting() == 1
+}
+
+test "an add refuses a negative amount even where the sum would be unchanged" {
+  item = Item { ceiling: 1e30 }
+  var plan = lookahead.start_plan(1e30)
+  plan.add(item)
+  expect plan.add(item, Amounts { ..by_ones, rise: -1.0 }) fails :bad_rise(0)
+  expect plan.add(item, Amounts { ..by_ones, fall: -1.0 }) fails :bad_fall(0)
+}
+
+test "a bad answer from rise_to fails the add" {
+  var plan = lookahead.start_plan_by(0, moved, moved)
+  plan.add(Item { ceiling: 5 })
+  expect plan.add(Item { ceiling: 5 }, -1) fails :bad_rise(0)
+
+  var gears = lookahead.start_plan_by((0, 0.0), up_a_gear, up_a_gear)
+  gears.add(Item { ceiling: (1, 9.0) })
+  expect gears.add(Item { ceiling: (3, 9.0) }, F64.nan()) fails :bad_rise(0)
+}
+
+fn moved_back(amount: Int, value: Int) -> Int { value - amount }
+
+test "a bad answer from fall_from fails the add, naming the gap from the plan's start" {
+  var plan = lookahead.start_plan_by(0, moved, moved_back)
+  for ceiling in [5, 5, 0] { plan.add(Item { ceiling }, 0) }
+  expect plan.take_settled().answers.size == 3
+
+  plan.add(Item { ceiling: 5 }, 0)
+  expect plan.add(Item { ceiling: 5 }, 1) fails :bad_fall(3)
+  expect plan.waiting() == 1
+}
 
 fn braking(distance: F64, speed: F64) -> F64 { faster(0.5 * distance, speed) }
 
@@ -30,6 +87,50 @@ test "a ceiling that the formula rounds to just under is refused, whether it's a
     == "0: 0.75 (2), 1: 0.75 (2), 2: 0.5 (2), holding 0-1 by 2, falling 1-2 by 2"
 }
 
+test "a bad answer from rise_to partway up a new ceiling's ramp refuses it, and changes no item" {
+  var plan = lookahead.start_plan_by(0, bad_at, steady(_, _, 1))
+  for ceiling in [0, 0, 9, 9, 9] {
+    plan.add(Item { ceiling }, if ceiling == 0 { -1 } else { 9 })
+  }
+
+  expect told(plan.take_settled()) == "0: 0 (0), 1: 0 (1), 2: 1 (1), holding 0-1 by 0"
+
+  plan.add(Item { ceiling: 9 }, 1)
+  expect plan.lower_ceiling(3, 0) fails :bad_rise(4)
+  expect told(plan.finish()) == "3: 2 (1), 4: 3 (1), 5: 4 (1), rising 1-5 by 1"
+}
+
+test "a bad answer from fall_from for a new ceiling refuses it, and changes no item" {
+  var plan = lookahead.start_plan_by(0, steady(_, _, 1), bad_at)
+  for ceiling in [0, 9, 9, 9, 9] { plan.add(Item { ceiling }, -1) }
+  expect told(plan.take_settled()) == "0: 0 (0), 1: 1 (0), 2: 2 (0)"
+
+  plan.add(Item { ceiling: 9 }, 1)
+  expect plan.lower_ceiling(5, 1) fails :bad_fall(4)
+  expect told(plan.finish()) == "3: 3 (0), 4: 4 (0), 5: 5 (0), rising 0-5 by 0"
+}
+
+test "a bad answer on the way down from the last value handed out refuses a new ceiling" {
+  var plan = lookahead.start_plan_by(0, steady(_, _, 1), bad_at)
+  for _ in 0..6 { plan.add(Item { ceiling: 4 }, -1) }
+  expect told(plan.take_settled()) == "0: 4 (0), 1: 4 (1)"
+
+  for bad in [2, -1] { plan.add(Item { ceiling: 4 }, bad) }
+  expect plan.lower_ceiling(7, 1) fails :bad_fall(5)
+  expect told(plan.finish())
+    == "2: 4 (2), 3: 4 (3), 4: 4 (4), 5: 4 (5), 6: 4 (6), 7: 4 (7), holding 0-7 by 0"
+}
+
+test "a bad answer for a value that the item can't rise to doesn't refuse its ceiling" {
+  var plan = lookahead.start_plan_by(0, steady(_, _, 1), bad_at)
+  plan.add(Item { ceiling: 0 })
+  expect told(plan.take_settled()) == "0: 0 (0)"
+
+  plan.add(Item { ceiling: 9 }, 5)
+  plan.lower_ceiling(1, 5)
+  expect told(plan.finish()) == "1: 1 (0), rising 0-1 by 0"
+}
+
 // Each gap brings its number.
 fn bad_for_three(gap: Int, value: Int) -> Int {
   if gap == 0 and value <= 3 { 2 } else { value + 2 }
@@ -48,6 +149,24 @@ test "a new ceiling is refused for a later item's gap, but a value in between fa
 
   plan.lower_ceiling(1, 2)
   expect told(plan.finish()) == "0: 2 (1), 1: 2 (1), 2: 1 (2), holding 0-1 by 1, falling 1-2 by 2"
+}
+
+test "a bad answer for a value in between fails the finish, and the plan stays open" {
+  var plan = lookahead.start_plan_by(0, steady(_, _, 5), bad_at)
+  for (ceiling, bad) in [(5, -1), (5, -1), (5, 2), (1, -1)] { plan.add(Item { ceiling }, bad) }
+  expect plan.finish() fails :bad_fall(1)
+  expect plan.waiting() == 4
+  expect plan.add(Item { ceiling: 5 }, -1) succeeds
+}
+
+test "a bad answer for a value in between fails the take, naming the gap from the plan's start" {
+  var plan = lookahead.start_plan_by(0, steady(_, _, 5), bad_at)
+  for ceiling in [5, 5, 0] { plan.add(Item { ceiling }, -1) }
+  expect plan.take_settled().answers.size == 3
+
+  for bad in [-1, 1, -1] { plan.add(Item { ceiling: 5 }, bad) }
+  expect plan.take_settled() fails :bad_fall(3)
+  expect plan.waiting() == 3
 }
 
 // The limit on falling gives a bad answer for each of the values in `bad`.

@@ -1,6 +1,6 @@
-// What a running plan refuses.
+// What a running plan refuses of its lowest ceiling and its items. Gaps are in bad_gaps.tests.
 import lookahead { Amounts, Item, PlanProblem }
-import ./helpers { bad_at, moved, steady, up_a_gear }
+import ./helpers { up_a_gear }
 
 const by_ones = Amounts { rise: 1.0, fall: 1.0 }
 
@@ -10,7 +10,7 @@ test "a lowest ceiling of NaN is refused" {
   expect lookahead.start_plan_by((1, F64.nan()), up_a_gear, up_a_gear) fails :lowest_not_a_number
 }
 
-test "a bad item or gap is named, and uses up no number" {
+test "a bad item is named, and uses up no number" {
   (nan, is_taken) = (F64.nan(), each(false, true))
   var plan = lookahead.start_plan(-12.0)
   for number in 0..3 {
@@ -20,70 +20,8 @@ test "a bad item or gap is named, and uses up no number" {
       and at == number
     plan.add(Item { ceiling: -12.0 }, by_ones)
     if is_taken { _ = plan.take_settled() }
-
-    next = Item { ceiling: 0.0 }
-    expect plan.add(next) fails :missing_gap(gap) and gap == number
-    for bad in [-1.0, nan] {
-      expect plan.add(next, Amounts { ..by_ones, rise: bad }) fails :bad_rise(gap) and gap == number
-      expect plan.add(next, Amounts { ..by_ones, fall: bad }) fails :bad_fall(gap) and gap == number
-    }
-
     expect plan.waiting() == if is_taken { 0 } else { number + 1 }
   }
-}
-
-test "the first item needs no gap, and one that it brings is ignored" {
-  var plan = lookahead.start_plan(0)
-  plan.add(Item { ceiling: 5 }, each(none, some(Amounts { rise: -1, fall: -1 })))
-  expect plan.waiting() == 1
-}
-
-test "a negative amount is refused even where adding it changes nothing" {
-  item = Item { ceiling: 1e30 }
-  var plan = lookahead.start_plan(1e30)
-  plan.add(item)
-  expect plan.add(item, Amounts { ..by_ones, rise: -1.0 }) fails :bad_rise(0)
-  expect plan.add(item, Amounts { ..by_ones, fall: -1.0 }) fails :bad_fall(0)
-}
-
-test "a bad answer from rise_to fails the add" {
-  var plan = lookahead.start_plan_by(0, moved, moved)
-  plan.add(Item { ceiling: 5 })
-  expect plan.add(Item { ceiling: 5 }, -1) fails :bad_rise(0)
-
-  var gears = lookahead.start_plan_by((0, 0.0), up_a_gear, up_a_gear)
-  gears.add(Item { ceiling: (1, 9.0) })
-  expect gears.add(Item { ceiling: (3, 9.0) }, F64.nan()) fails :bad_rise(0)
-}
-
-fn moved_back(amount: Int, value: Int) -> Int { value - amount }
-
-test "so does a bad answer from fall_from, naming the gap from the plan's start" {
-  var plan = lookahead.start_plan_by(0, moved, moved_back)
-  for ceiling in [5, 5, 0] { plan.add(Item { ceiling }, 0) }
-  expect plan.take_settled().answers.size == 3
-
-  plan.add(Item { ceiling: 5 }, 0)
-  expect plan.add(Item { ceiling: 5 }, 1) fails :bad_fall(3)
-  expect plan.waiting() == 1
-}
-
-test "a bad answer for a value in between fails the finish, and the plan stays open" {
-  var plan = lookahead.start_plan_by(0, steady(_, _, 5), bad_at)
-  for (ceiling, bad) in [(5, -1), (5, -1), (5, 2), (1, -1)] { plan.add(Item { ceiling }, bad) }
-  expect plan.finish() fails :bad_fall(1)
-  expect plan.waiting() == 4
-  expect plan.add(Item { ceiling: 5 }, -1) succeeds
-}
-
-test "or it fails the take, naming the gap from the plan's start" {
-  var plan = lookahead.start_plan_by(0, steady(_, _, 5), bad_at)
-  for ceiling in [5, 5, 0] { plan.add(Item { ceiling }, -1) }
-  expect plan.take_settled().answers.size == 3
-
-  for bad in [-1, 1, -1] { plan.add(Item { ceiling: 5 }, bad) }
-  expect plan.take_settled() fails :bad_fall(3)
-  expect plan.waiting() == 3
 }
 
 test "nothing can be added after the finish, and nothing is handed out twice" {

@@ -1,6 +1,6 @@
-// Worked examples of lowering a ceiling, and what's refused.
+// Worked examples of lowering a ceiling, and what's refused. Bad gaps are in bad_gaps.tests.
 import lookahead { Amounts, Item, LowerProblem }
-import ./helpers { bad_at, faster, plan_of, steady, told }
+import ./helpers { faster, plan_of, told }
 
 test "a lowered ceiling holds down the items on both sides, and can settle some" {
   var plan = plan_of([9; 5], rise: 3, fall: 2)
@@ -136,50 +136,6 @@ test "what has to fall is the value that was handed out, and not its ceiling" {
   plan.lower_ceiling(2, 1)
   expect told(plan.finish())
     == "2: 1 (2), 3: 3 (2), rising 0-1 by 0, falling 1-2 by 2, rising 2-3 by 2"
-}
-
-test "a bad answer from rise_to partway along leaves every item as it was" {
-  var plan = lookahead.start_plan_by(0, bad_at, steady(_, _, 1))
-  for ceiling in [0, 0, 9, 9, 9] {
-    plan.add(Item { ceiling }, if ceiling == 0 { -1 } else { 9 })
-  }
-
-  expect told(plan.take_settled()) == "0: 0 (0), 1: 0 (1), 2: 1 (1), holding 0-1 by 0"
-
-  plan.add(Item { ceiling: 9 }, 1)
-  expect plan.lower_ceiling(3, 0) fails :bad_rise(4)
-  expect told(plan.finish()) == "3: 2 (1), 4: 3 (1), 5: 4 (1), rising 1-5 by 1"
-}
-
-test "so does a bad answer from fall_from" {
-  var plan = lookahead.start_plan_by(0, steady(_, _, 1), bad_at)
-  for ceiling in [0, 9, 9, 9, 9] { plan.add(Item { ceiling }, -1) }
-  expect told(plan.take_settled()) == "0: 0 (0), 1: 1 (0), 2: 2 (0)"
-
-  plan.add(Item { ceiling: 9 }, 1)
-  expect plan.lower_ceiling(5, 1) fails :bad_fall(4)
-  expect told(plan.finish()) == "3: 3 (0), 4: 4 (0), 5: 5 (0), rising 0-5 by 0"
-}
-
-test "so does one on the way down from the last value that was handed out" {
-  var plan = lookahead.start_plan_by(0, steady(_, _, 1), bad_at)
-  for _ in 0..6 { plan.add(Item { ceiling: 4 }, -1) }
-  expect told(plan.take_settled()) == "0: 4 (0), 1: 4 (1)"
-
-  for bad in [2, -1] { plan.add(Item { ceiling: 4 }, bad) }
-  expect plan.lower_ceiling(7, 1) fails :bad_fall(5)
-  expect told(plan.finish())
-    == "2: 4 (2), 3: 4 (3), 4: 4 (4), 5: 4 (5), 6: 4 (6), 7: 4 (7), holding 0-7 by 0"
-}
-
-test "a bad answer for a value that the item can't rise to doesn't refuse its ceiling" {
-  var plan = lookahead.start_plan_by(0, steady(_, _, 1), bad_at)
-  plan.add(Item { ceiling: 0 })
-  expect told(plan.take_settled()) == "0: 0 (0)"
-
-  plan.add(Item { ceiling: 9 }, 5)
-  plan.lower_ceiling(1, 5)
-  expect told(plan.finish()) == "1: 1 (0), rising 0-1 by 0"
 }
 
 fn sentence(problem: LowerProblem) -> Text { "{problem}" }
