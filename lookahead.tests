@@ -150,7 +150,7 @@ test "the largest Int means no limit, and nothing overflows" {
   expect even([least, most, most, most], most - 1, 0).values == [least, -2, most - 3, most]
 }
 
-test "the largest Int is no limit from below zero either" {
+test "the largest Int means no limit even from below zero" {
   (least, most) = (Int.min_value(), Int.max_value())
   expect even([0, least, 0], most, most).values == [0, least, 0]
   expect even([most, -12, most], most, most).causes == [0, 1, 2]
@@ -182,7 +182,7 @@ test "no limit lets a level leave silence for any ceiling, in either direction" 
   }
 }
 
-test "any other limit never leaves silence" {
+test "a finite limit never lets a level leave silence" {
   (silence, most) = (-F64.infinity(), F64.max_value())
   profile = highest(under([0.0, silence, 0.0]), _ => most, _ => most)
   expect profile.values == [silence, silence, silence] and profile.causes == [1, 1, 1]
@@ -229,7 +229,7 @@ test "bad input is reported before an unmet floor, wherever it is" {
   expect highest(items, _ => 0.0, _ => 0.0) fails :not_a_number(item) and item == at + 1
 }
 
-test "neither call asks about a gap after the last item" {
+test "neither highest nor highest_by asks about a gap after the last item" {
   amounts = [1, 2]  // Asking for a third would panic.
   items = under([0, 9, 0])
   expect highest(items, gap => amounts[gap], gap => amounts[gap]).values == [0, 1, 0]

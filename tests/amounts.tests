@@ -35,9 +35,11 @@ fn expect_formula(course: [Stage]) {
   }
 }
 
-test "each value and cause matches the formula" (course: List<Stage>) { expect_formula(course) }
+test "each Int's value and cause matches the formula" (course: List<Stage>) {
+  expect_formula(course)
+}
 
-test "they match on long lists, where a few low ceilings reach far" (seed: u32) {
+test "Ints match the formula on long lists, where a few low ceilings reach far" (seed: u32) {
   var rng = random.new(seed), course = List<Stage>()
   for _ in 0..60 {
     ceiling = if rng.below(10) == 0 { rng.below(20) } else { 20 + rng.below(3) }
@@ -47,7 +49,7 @@ test "they match on long lists, where a few low ceilings reach far" (seed: u32) 
   expect_formula(course)
 }
 
-test "they match at the ends of Int's range" {
+test "Ints match the formula at the ends of their range" {
   (least, most) = (Int.min_value(), Int.max_value())
   limit = each(0, 1, most - 1, most)
   ceilings = [each(least, -1, 0, most), each(least, -1, 0, most), each(least, -1, 0, most)]

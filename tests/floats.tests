@@ -83,7 +83,7 @@ test "floats of any size match the formula" (stages: List<(Ceiling, Amount, Amou
 }
 
 // Tenths aren't exact in binary, so most of these sums round.
-test "levels on both sides of zero match it on long lists" (seed: u32) {
+test "levels on both sides of zero match the formula on long lists" (seed: u32) {
   var rng = random.new(seed), course = List<Stage<F64>>()
   for _ in 0..40 {
     tenths = if rng.below(8) == 0 { -rng.below(30) } else { rng.below(10) }

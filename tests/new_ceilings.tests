@@ -45,7 +45,7 @@ test "a ceiling that comes down to its item's value becomes the cause" {
     == "0: 0 (0), 1: 2 (0), 2: 4 (2), 3: 6 (2), rising 0-2 by 0, rising 2-3 by 2"
 }
 
-test "a ceiling that stays above its item's value doesn't" {
+test "a ceiling that stays above its item's value doesn't become the cause" {
   var plan = plan_of([0, 9, 9, 9], rise: 2, fall: 1)
   plan.lower_ceiling(2, 5)
   expect told(plan.finish()) == "0: 0 (0), 1: 2 (0), 2: 4 (0), 3: 6 (0), rising 0-3 by 0"
@@ -71,7 +71,7 @@ test "a ceiling under a floor is accepted, and conflicts quote it" {
       + "2: 5 (1), falling 0-1 by 1, rising 1-2 by 1"
 }
 
-test "a refusal names the item, or says that the plan has finished" {
+test "a refused ceiling's problem names the item, or says that the plan has finished" {
   var plan = lookahead.start_plan(-12.0)
   expect plan.lower_ceiling(0, -1.0) fails :not_added(0)
   for _ in 0..3 {

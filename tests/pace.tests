@@ -88,17 +88,17 @@ fn long_climb(is_under_way: Bool) -> Plan<F64, Gap> {
   queue_of(item => if item == 1 { 1.0 } else { 1e8 }, is_under_way)
 }
 
-test "one that stays above its item's value doesn't follow the ramp that it's on" {
+test "a new ceiling that stays above its item's value doesn't follow the ramp that it's on" {
   var plan = long_climb(each(false, true))
   for item in in_order(2, each(Order.all)) { plan.lower_ceiling(item, F64(item) + 0.5) }
 }
 
-test "nor does one that dips just under the top of that ramp" {
+test "a new ceiling that dips just under the top of a long ramp doesn't follow it" {
   var plan = long_climb(each(false, true))
   for item in in_order(2, :backward) { plan.lower_ceiling(item, F64(item) - 3.0) }
 }
 
-test "a ceiling that's refused doesn't look at the whole queue either" {
+test "a ceiling that's refused doesn't look at the whole queue" {
   var plan = lookahead.start_plan_by(0.0, reach, reach)
   for _ in 0..20 { plan.add(Item { ceiling: 9.0 }, Gap { amount: 1.0 }) }
   first = plan.take_settled().answers.size

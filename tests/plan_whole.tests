@@ -1,5 +1,6 @@
-// Compares a running plan with the call that's given the whole list, after every take. What's
-// settled is decided from the ticket's words, by trying each item that could come next.
+// Compares a running plan with the call that's given the whole list, after every take. An item
+// is settled if no later one could change its value or its cause, so that's decided by trying each
+// item that could come next.
 import lookahead { Amounts, Answer, Batch, Conflict, Item, Plan, Profile, Settled }
 import random
 
@@ -112,7 +113,9 @@ fn draw_course(seed: u32, size: Int) -> List<Stage> {
   })
 }
 
-test "so it does on longer lists" (seed: u32) { expect_whole(draw_course(seed, 16), 0) }
+test "a take hands out just what's settled on longer lists, where phases run on" (seed: u32) {
+  expect_whole(draw_course(seed, 16), 0)
+}
 
 // A new ceiling for the item that's this far back from the last one added.
 data Change { back: Move, ceiling: Value }
@@ -180,7 +183,9 @@ fn draw_changed_course(seed: u32, size: Int) -> List<(Stage, List<Change>)> {
   })
 }
 
-test "so it does where many items wait" (seed: u32) {
+test "a plan goes on as if each item had come with its lowered ceiling, where many items wait" (
+  seed: u32,
+) {
   expect_whole_as_lowered(draw_changed_course(seed, 16))
 }
 
@@ -220,7 +225,7 @@ test "with a broken promise, a call may fail, but no step that's handed out brea
   }
 }
 
-test "nor does one after ceilings are lowered, and no item is above a ceiling that was accepted" (
+test "with a broken promise, what's handed out keeps to its limits and its new ceilings" (
   seed: u32,
 ) {
   stages = draw_changed_course(seed, 30)
@@ -287,7 +292,9 @@ test "a limit is only asked about values from the lowest up to the item's ceilin
   expect count + plan.finish().answers.size == course.size
 }
 
-test "that goes for lowering a ceiling too" (seed: u32) {
+test "a new ceiling only asks a limit about values from the lowest up to the item's ceiling" (
+  seed: u32,
+) {
   stages = draw_changed_course(seed, 30)
   var plan = lookahead.start_plan_by(0, fenced_rise, fenced_fall), count = 0
   for at, (stage, changes) in stages {
@@ -349,7 +356,7 @@ test "floats of any size match the whole list" (stages: List<(Ceiling, Amount, A
   }
 }
 
-test "floats of any size that are lowered from no ceiling match it too" (
+test "floats of any size that are lowered from no ceiling match the whole list" (
   stages: List<(Ceiling, Amount, Amount)>,
 ) {
   items = stages.map(stage => Item<F64> { ceiling: stage.0 })
@@ -374,7 +381,7 @@ test "a sound that arrives in blocks has the levels of the whole sound" (seed: u
 
 fn times(factor: Int, wait: Duration) -> Duration { wait * factor }
 
-test "anything that has an order can be a value" {
+test "anything that has an order can be a plan's value" {
   items = [1s, 1m, 1m, 3s, 1m].map(ceiling => Item { ceiling })
   profile = lookahead.highest_by(items, (_, wait) => wait * 3, (_, wait) => wait * 3)
   var plan = lookahead.start_plan_by(1s, times, times)

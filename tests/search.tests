@@ -1,5 +1,5 @@
-// Compares the package with a search through every profile there is. The search is written from the
-// spec's words, and knows nothing of sweeps. There are only four values, so ties are common.
+// Compares the package with a search through every profile there is. The search is written from
+// SPEC.md's words, and knows nothing of sweeps. There are only four values, so ties are common.
 import lookahead { Conflict, Item }
 
 type Value = Int where 0 <= it <= 3
@@ -164,7 +164,7 @@ test "a limit is only asked about the one value that reaches its gap" (course: C
   expect profile.values == best
 }
 
-test "a limit that's bad at just that value is refused" (course: Course) {
+test "a limit that's bad at just the value that reaches its gap is refused" (course: Course) {
   best = best_values(course)
   for bad in 0..course.size - 1 {
     arrival = best_on_arrival(course, bad)
