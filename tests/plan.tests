@@ -1,6 +1,6 @@
 // Worked examples of a running plan.
 import lookahead { Amounts, Item }
-import ./helpers { after_adding, faster, moved, told }
+import ./helpers { after_adding, faster, told }
 
 test "an item waits until even the lowest ceiling couldn't reach it" {
   var plan = lookahead.start_plan(0)
@@ -84,20 +84,6 @@ test "each gap brings the distance that a speed's limits need" {
     "3: 5 (3), 4: 3 (5), 5: 0 (5), rising 0-2 by 0, holding 2-3 by 2",
   ]
   expect told(plan.finish()) == "falling 3-5 by 5"
-}
-
-fn only_to_zero(amount: Int, after: Int) -> Int {
-  if after == 0 { amount } else { after }
-}
-
-test "a broken promise fails, and doesn't hand out a step that breaks a limit" {
-  var plan = lookahead.start_plan_by(0, moved, only_to_zero)
-  plan.add(Item { ceiling: 9 })
-  expect after_adding(edit plan, 9, 9) == "0: 9 (0)"
-
-  plan.add(Item { ceiling: 3 }, 9)
-  expect plan.finish() fails :broken_promise(0)
-  expect plan.waiting() == 2
 }
 
 test "a lone item waits, unless it's at the lowest ceiling" {

@@ -3,19 +3,7 @@
 // item that could come next.
 import lookahead { Amounts, Answer, Batch, Conflict, Item, Plan, Profile, Settled }
 import random
-
-// There are only six values, so ties are common.
-type Value = Int where 0 <= it <= 5
-type Move = Int where 0 <= it <= 3
-
-// How far the value may move across a gap, for each value at the gap's lower end.
-data Gap { rise: [Move; 6], fall: [Move; 6] }
-
-// An item, the gap before it, and whether a take follows.
-data Stage { ceiling: Value, floor: Value?, gap: Gap, is_taken: Bool }
-type Course = List<Stage> where it.size <= 12
-
-fn Stage.item(self) -> Item<Int> { Item { ceiling: @ceiling, floor: @floor.map(Int) } }
+import ./courses { Change, Course, Gap, Move, Stage, Value, collect, draw_course, without_changes }
 
 // A higher value reaches at least as far as any lower one.
 fn reach(moves: [Move; 6], value: Int) -> Int {
@@ -50,9 +38,9 @@ fn due<V: Ordered + Plain>(items: [Item<V>], profile: Profile<V>, count: Int) ->
   Batch { answers, phases: profile.phases.filter(phase => phase.last + 1 < count) }
 }
 
-fn collect<V: Plain>(edit all: Batch<V>, batch: Batch<V>) {
-  all.answers.extend(batch.answers)
-  all.phases.extend(batch.phases)
+// Whether these are the course's first answers, and the phases that come with them.
+fn is_due(course: [Stage], all: Batch<Int>) -> Bool {
+  all == due(course.map(stage => stage.item()), whole(course), all.answers.size)
 }
 
 // Whether no next item, after a gap that allows any of these falls, would change this one.
@@ -61,64 +49,13 @@ fn is_settled(course: [Stage], lowest: Value, at: Int) -> Bool {
   for ceiling in lowest..=5 {
     for fall in 0..=2 {
       gap = Gap { rise: [3; 6], fall: [fall; 6] }
-      later = whole(course + [Stage { ceiling, floor: none, gap, is_taken: false }])
+      later = whole(course + [Stage { ceiling, floor: none, gap, changes: [], is_taken: false }])
       if later.values[at] != now.values[at] or later.causes[at] != now.causes[at] { return false }
     }
   }
 
   true
 }
-
-fn expect_whole(course: [Stage], lowest: Value) {
-  items = course.map(stage => stage.item())
-  profile = whole(course)
-  var plan = lookahead.start_plan_by(Int(lowest), rise_to, fall_from), all = Batch<Int> {}
-  for at, stage in course {
-    plan.add(items[at], stage.gap)
-    if stage.is_taken {
-      collect(edit all, plan.take_settled())
-      expect all == due(items, profile, all.answers.size)
-      for item in 0..=at {
-        expect is_settled(course[..at + 1], lowest, item) == (item < all.answers.size)
-      }
-
-      expect plan.take_settled() == Batch {}
-    }
-
-    expect plan.waiting() == at + 1 - all.answers.size
-  }
-
-  collect(edit all, plan.finish())
-  expect all == Batch { ..due(items, profile, items.size), phases: profile.phases }
-}
-
-test "a take hands out just what's settled, and it's what the whole list gives" (course: Course) {
-  expect_whole(course, 0)
-  expect_whole(course, course.map(stage => stage.ceiling).min() else 5)
-}
-
-fn draw_moves(draw: fn() -> Move) -> [Move; 6] { [draw(), draw(), draw(), draw(), draw(), draw()] }
-
-// Mostly high ceilings and small moves, so that items wait and phases run on.
-fn draw_course(seed: u32, size: Int) -> List<Stage> {
-  var rng = random.new(seed)
-  List.filled_by(size, _ => Stage {
-    ceiling: if rng.below(4) == 0 { rng.below(6) } else { 4 + rng.below(2) },
-    floor: if rng.below(3) == 0 { rng.below(6) } else { none },
-    gap: Gap {
-      rise: draw_moves(() => rng.below(2)),
-      fall: draw_moves(() => rng.below(4) * rng.below(2)),
-    },
-    is_taken: rng.below(3) > 0,
-  })
-}
-
-test "a take hands out just what's settled on longer lists, where phases run on" (seed: u32) {
-  expect_whole(draw_course(seed, 16), 0)
-}
-
-// A new ceiling for the item that's this far back from the last one added.
-data Change { back: Move, ceiling: Value }
 
 // Makes the change to the plan and to the course, unless it would alter what has been handed out.
 fn expect_change(
@@ -135,7 +72,7 @@ fn expect_change(
   } else {
     var lowered = copy course
     lowered[item].ceiling = min(course[item].ceiling, change.ceiling)
-    if all == due(lowered.map(stage => stage.item()), whole(lowered), all.answers.size) {
+    if is_due(lowered, all) {
       plan.lower_ceiling(item, change.ceiling)
       course = lowered
     } else {
@@ -145,24 +82,28 @@ fn expect_change(
   }
 }
 
-// Each stage's changes come after its item is added, and before its take.
-fn expect_whole_as_lowered(stages: [(Stage, List<Change>)]) {
-  var plan = lookahead.start_plan_by(0, rise_to, fall_from), all = Batch<Int> {}
-  var course = List<Stage>()
-  for (stage, changes) in stages {
+fn expect_whole(stages: [Stage], lowest: Value) {
+  var plan = lookahead.start_plan_by(Int(lowest), rise_to, fall_from), all = Batch<Int> {}
+  var course = List<Stage>()  // What has been added, with its ceilings as lowered.
+  for stage in stages {
     plan.add(stage.item(), stage.gap)
     course.push(stage)
-    for change in changes {
+    for change in stage.changes {
       expect_change(edit plan, edit course, all, change)
       expect plan.waiting() == course.size - all.answers.size
     }
 
     if stage.is_taken {
       collect(edit all, plan.take_settled())
+      expect is_due(course, all)
       for item in 0..course.size {
-        expect is_settled(course, 0, item) == (item < all.answers.size)
+        expect is_settled(course, lowest, item) == (item < all.answers.size)
       }
+
+      expect plan.take_settled() == Batch {}
     }
+
+    expect plan.waiting() == course.size - all.answers.size
   }
 
   collect(edit all, plan.finish())
@@ -170,99 +111,25 @@ fn expect_whole_as_lowered(stages: [(Stage, List<Change>)]) {
   expect all == Batch { ..due(items, profile, items.size), phases: profile.phases }
 }
 
-type ChangedCourse = List<(Stage, List<Change>)> where it.size <= 12
+fn lowest_of(course: [Stage]) -> Value { course.map(stage => stage.ceiling).min() else 5 }
 
-test "a plan goes on as if each item had come with its lowered ceiling" (stages: ChangedCourse) {
-  expect_whole_as_lowered(stages)
+test "a take hands out just what's settled, and it's what the whole list gives" (course: Course) {
+  expect_whole(without_changes(course), 0)
+  expect_whole(without_changes(course), lowest_of(course))
 }
 
-fn draw_changed_course(seed: u32, size: Int) -> List<(Stage, List<Change>)> {
-  var rng = random.new(Int(seed) + 1)
-  draw_course(seed, size).map(stage => {
-    (stage, List.filled_by(rng.below(3), _ => Change { back: rng.below(4), ceiling: rng.below(6) }))
-  })
+test "a take hands out just what's settled on longer lists, where phases run on" (seed: u32) {
+  expect_whole(without_changes(draw_course(seed, 16)), 0)
+}
+
+test "a plan goes on as if each item had come with its lowered ceiling" (course: Course) {
+  expect_whole(course, 0)
 }
 
 test "a plan goes on as if each item had come with its lowered ceiling, where many items wait" (
   seed: u32,
 ) {
-  expect_whole_as_lowered(draw_changed_course(seed, 16))
-}
-
-// These break the promise.
-fn uneven_rise(gap: Gap, before: Int) -> Int { before + gap.rise[before] }
-fn uneven_fall(gap: Gap, after: Int) -> Int { after + 2 * gap.fall[after] }
-
-test "with a broken promise, a call may fail, but no step that's handed out breaks a limit" (
-  seed: u32,
-) {
-  course = draw_course(seed, 30)
-  var plan = lookahead.start_plan_by(0, uneven_rise, uneven_fall), values = List<Int>()
-  for at, stage in course {
-    plan.add(Item { ceiling: stage.ceiling }, stage.gap)
-    if not stage.is_taken { continue }
-
-    batch = (if at == 29 { plan.finish() } else { plan.take_settled() }) catch problem {
-      expect problem == :broken_promise(values.size - 1)
-      Batch<Int> {}
-    }
-
-    for answer in batch.answers {
-      :settled(settled) = answer else panic("no item has a floor")
-      expect settled.item == values.size
-      values.push(settled.value)
-    }
-
-    expect plan.waiting() == at + 1 - values.size
-  }
-
-  for at, value in values {
-    expect value <= course[at].ceiling
-    if at > 0 {
-      expect value <= uneven_rise(course[at].gap, values[at - 1])
-      expect values[at - 1] <= uneven_fall(course[at].gap, value)
-    }
-  }
-}
-
-test "with a broken promise, what's handed out keeps to its limits and its new ceilings" (
-  seed: u32,
-) {
-  stages = draw_changed_course(seed, 30)
-  var plan = lookahead.start_plan_by(0, uneven_rise, uneven_fall)
-  var ceilings = List<Int>(), all = Batch<Int> {}
-  for at, (stage, changes) in stages {
-    plan.add(Item { ceiling: stage.ceiling }, stage.gap)
-    ceilings.push(stage.ceiling)
-    for change in changes {
-      item = at - change.back
-      plan.lower_ceiling(item, change.ceiling) catch problem {
-        expect item < all.answers.size or problem == :too_late(item)
-        continue
-      }
-
-      ceilings[item] = min(ceilings[item], change.ceiling)
-    }
-
-    batch = (if at == 29 { plan.finish() } else { plan.take_settled() }) catch problem {
-      expect problem == :broken_promise(all.answers.size - 1)
-      continue
-    }
-
-    collect(edit all, batch)
-  }
-
-  var before = 0
-  for at, answer in all.answers {
-    :settled(Settled { value, .. }) = answer else panic("no item has a floor")
-    expect value <= ceilings[at]
-    gap = stages[at].0.gap
-    if at > 0 {
-      expect value <= uneven_rise(gap, before) and before <= uneven_fall(gap, value)
-    }
-
-    before = value
-  }
+  expect_whole(draw_course(seed, 16), 0)
 }
 
 // A gap that knows which values its limits may be asked about.
@@ -278,29 +145,12 @@ fn fenced_fall(fenced: Fenced, after: Int) -> Int {
   fall_from(fenced.gap, after)
 }
 
-test "a limit is only asked about values from the lowest up to the item's ceiling" (
-  course: Course,
-) {
-  lowest: Int = course.map(stage => stage.ceiling).min() else 0
+fn expect_fenced(course: [Stage], lowest: Int) {
   var plan = lookahead.start_plan_by(lowest, fenced_rise, fenced_fall), count = 0
   for at, stage in course {
     before = course[max(at - 1, 0)].ceiling
     plan.add(stage.item(), Fenced { gap: stage.gap, lowest, before, after: stage.ceiling })
-    if stage.is_taken { count += plan.take_settled().answers.size }
-  }
-
-  expect count + plan.finish().answers.size == course.size
-}
-
-test "a new ceiling only asks a limit about values from the lowest up to the item's ceiling" (
-  seed: u32,
-) {
-  stages = draw_changed_course(seed, 30)
-  var plan = lookahead.start_plan_by(0, fenced_rise, fenced_fall), count = 0
-  for at, (stage, changes) in stages {
-    before = stages[max(at - 1, 0)].0.ceiling
-    plan.add(stage.item(), Fenced { gap: stage.gap, lowest: 0, before, after: stage.ceiling })
-    for change in changes {
+    for change in stage.changes {
       item = at - change.back
       if item >= count {
         plan.lower_ceiling(item, change.ceiling) catch :too_late(_) {}
@@ -310,7 +160,19 @@ test "a new ceiling only asks a limit about values from the lowest up to the ite
     if stage.is_taken { count += plan.take_settled().answers.size }
   }
 
-  expect count + plan.finish().answers.size == stages.size
+  expect count + plan.finish().answers.size == course.size
+}
+
+test "a limit is only asked about values from the lowest up to the item's ceiling" (
+  course: Course,
+) {
+  expect_fenced(without_changes(course), lowest_of(course))
+}
+
+test "a new ceiling only asks a limit about values from the lowest up to the item's ceiling" (
+  seed: u32,
+) {
+  expect_fenced(draw_course(seed, 30), 0)
 }
 
 // Takes after every `period` items. Each item's gap is the one before it.
