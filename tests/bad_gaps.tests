@@ -38,6 +38,22 @@ test "an add refuses a negative amount even where the sum would be unchanged" {
   expect plan.add(item, Amounts { ..by_ones, fall: -1.0 }) fails :bad_fall(0)
 }
 
+test "an add refuses a negative amount at the least Int, and names the rise if both are bad" {
+  item = Item { ceiling: Int.min_value() }
+  var plan = lookahead.start_plan(item.ceiling)
+  plan.add(item)
+  expect plan.add(item, Amounts { rise: -1, fall: each(0, -1) }) fails :bad_rise(0)
+  expect plan.add(item, Amounts { rise: 0, fall: -1 }) fails :bad_fall(0)
+}
+
+fn by_size_of_rise(gap: Amounts<Int>, value: Int) -> Int { value + gap.rise.abs() }
+
+test "what a gap's Amounts may be is up to the caller's own functions" {
+  var plan = lookahead.start_plan_by(0, by_size_of_rise, by_size_of_rise)
+  for ceiling in [0, 9] { plan.add(Item { ceiling }, Amounts { rise: -2, fall: -1 }) }
+  expect told(plan.finish()) == "0: 0 (0), 1: 2 (0), rising 0-1 by 0"
+}
+
 test "a bad answer from rise_to fails the add" {
   var plan = lookahead.start_plan_by(0, moved, moved)
   plan.add(Item { ceiling: 5 })
@@ -132,6 +148,24 @@ test "a bad answer for a value that the item can't rise to doesn't refuse its ce
 }
 
 // Each gap brings its number.
+fn bad_at_gap_three(gap: Int, value: Int) -> Int {
+  if gap == 3 and value == 3 { 2 } else { value + 2 }
+}
+
+test "a new ceiling that's both too late and bad is refused for the gap" {
+  var plan = lookahead.start_plan_by(0, steady(_, _, 2), bad_at_gap_three)
+  for at in 0..6 { plan.add(Item { ceiling: 6 }, at - 1) }
+  expect told(plan.take_settled()) == "0: 6 (0), 1: 6 (1), 2: 6 (2)"
+
+  expect plan.lower_ceiling(3, 1) fails :bad_fall(3)
+  expect plan.lower_ceiling(3, 2) fails :too_late(3)
+  plan.lower_ceiling(3, 4)
+  expect told(plan.finish())
+    == "3: 4 (3), 4: 6 (4), 5: 6 (5), "
+      + "holding 0-2 by 0, falling 2-3 by 3, rising 3-4 by 3, holding 4-5 by 4"
+}
+
+// Each gap brings its number.
 fn bad_for_three(gap: Int, value: Int) -> Int {
   if gap == 0 and value <= 3 { 2 } else { value + 2 }
 }
@@ -167,6 +201,17 @@ test "a bad answer for a value in between fails the take, naming the gap from th
   for bad in [-1, 1, -1] { plan.add(Item { ceiling: 5 }, bad) }
   expect plan.take_settled() fails :bad_fall(3)
   expect plan.waiting() == 3
+}
+
+test "a take that fails for a value in between can succeed after an add" {
+  var plan = lookahead.start_plan_by(0, steady(_, _, 2), bad_at)
+  for bad in [-1, 1, -1] { plan.add(Item { ceiling: 5 }, bad) }
+  for _ in 0..2 { expect plan.take_settled() fails :bad_fall(0) }
+  expect plan.waiting() == 3
+
+  plan.add(Item { ceiling: 5 }, -1)
+  expect told(plan.take_settled()) == ""
+  expect told(plan.finish()) == "0: 5 (0), 1: 5 (1), 2: 5 (2), 3: 5 (3), holding 0-3 by 0"
 }
 
 // The limit on falling gives a bad answer for each of the values in `bad`.

@@ -1,7 +1,7 @@
 // What happens when a limit gives less for a higher value, which its caller promised it wouldn't.
 import lookahead { Batch, Item, Settled }
 import ./courses { Gap, Stage, collect, draw_course, without_changes }
-import ./helpers { after_adding, moved }
+import ./helpers { after_adding, moved, steady, told }
 
 fn only_to_zero(amount: Int, after: Int) -> Int {
   if after == 0 { amount } else { after }
@@ -15,6 +15,28 @@ test "a broken promise fails, and doesn't hand out a step that breaks a limit" {
   plan.add(Item { ceiling: 3 }, 9)
   expect plan.finish() fails :broken_promise(0)
   expect plan.waiting() == 2
+}
+
+// Each gap brings its number.
+fn leap_from_one(gap: Int, before: Int) -> Int {
+  if gap == 0 and before == 1 { 9 } else { before + 1 }
+}
+
+test "with a broken promise about rising, a new ceiling can raise the items after it" {
+  var plan = lookahead.start_plan_by(0, leap_from_one, steady(_, _, 9))
+  for at, ceiling in [2, 5, 9] { plan.add(Item { ceiling }, at - 1) }
+  plan.lower_ceiling(0, 1)
+  expect told(plan.finish()) == "0: 1 (0), 1: 5 (1), 2: 6 (1), rising 0-1 by 0, rising 1-2 by 1"
+}
+
+test "with a broken promise about falling, a whole list can report a floor that could be met" {
+  items = [Item { ceiling: 9, floor: 9 }, Item { ceiling: 1 }]
+  expect lookahead.highest_by(
+    items,
+    (_, before) => before + 9,
+    (_, after) => if after == 0 { 9 } else { after + 1 },
+  ) fails problem
+    and "{problem}" == "item 0 has a floor of 9, but the ceiling of 1 at item 1 holds it to 2"
 }
 
 fn uneven_rise(gap: Gap, before: Int) -> Int { before + gap.rise[before] }

@@ -1,6 +1,6 @@
 // Worked examples of a running plan.
 import lookahead { Amounts, Item }
-import ./helpers { after_adding, faster, told }
+import ./helpers { after_adding, faster, plan_of, told }
 
 test "an item waits until even the lowest ceiling couldn't reach it" {
   var plan = lookahead.start_plan(0)
@@ -118,4 +118,29 @@ test "a hold names a ceiling that it only meets many takes after it began" {
   }
 
   expect told(plan.finish()) == "43: 2 (43), holding 1-43 by 41"
+}
+
+test "a copy of a plan goes its own way" {
+  var plan = plan_of([4; 4], rise: 2, fall: 2)
+  expect told(plan.take_settled()) == "0: 4 (0), 1: 4 (1)"
+
+  var other = copy plan
+  other.lower_ceiling(3, 0)
+  expect told(other.finish()) == "2: 2 (3), 3: 0 (3), holding 0-1 by 0, falling 1-3 by 3"
+
+  plan.add(Item { ceiling: 4 }, Amounts { rise: 2, fall: 2 })
+  expect told(plan.finish()) == "2: 4 (2), 3: 4 (3), 4: 4 (4), holding 0-4 by 0"
+}
+
+test "with no limits, a plan goes down to the least Int and back" {
+  (least, free) = (Int.min_value(), Amounts { rise: Int.max_value(), fall: Int.max_value() })
+  var plan = lookahead.start_plan(least)
+  expect after_adding(edit plan, 7, free) == ""
+  expect after_adding(edit plan, -3, free) == "0: 7 (0)"
+
+  plan.lower_ceiling(1, least)
+  expect told(plan.take_settled()) == "1: {least} (1)"
+
+  plan.add(Item { ceiling: 7 }, free)
+  expect told(plan.finish()) == "2: 7 (2), falling 0-1 by 1, rising 1-2 by 1"
 }
