@@ -5,5 +5,5 @@ set -eu
 scratch=$(mktemp -d)
 trap 'rm -rf "$scratch"' EXIT
 
-stet build bench/pace.stet -o "$scratch/pace"
+stet build tests/timed_pace.stet -o "$scratch/pace"
 timeout 120 "$scratch/pace"

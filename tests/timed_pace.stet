@@ -1,5 +1,7 @@
 // Runs millions of items through plans in which they all wait. Each run takes under a second, and
 // would take far longer than it's given if a call's time went with the number waiting.
+//
+// It's a program, since its times need an optimized build and the real clock. test/pace.sh runs it.
 import lookahead { Amounts, Batch, Item, Plan, Profile, Settled }
 
 const minute_of_sound = 2_880_000
