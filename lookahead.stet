@@ -5,7 +5,9 @@
 
 pub module
 
-part sweeps, plan, proofs/sweeps_proof, proofs/plan_proof
+part sweeps, proofs/sweeps_proof
+part plan, plan/answers, plan/problems, plan/limits, plan/window, plan/new_ceiling, plan/take
+part proofs/plan_proof
 
 must only panic explicitly
 

@@ -1,0 +1,110 @@
+// How a new ceiling changes the items after it, and whether it comes in time for those before.
+part of lookahead
+
+// The window's items from `first` on, as the forward sweep would have left them had that one come
+// with this ceiling. They stop where the rest would be as they are. It's a copy, since a limit may
+// give a bad answer partway.
+fn Plan.ramp_up(self, first: Size, ceiling: V) -> List<Entry<V>> fails LowerProblem {
+  require first < @window.size
+  claim if succeeds { @is_ramp_up(first, ceiling, result) and result.size > 0 }
+  claim if succeeds and @has_risen() and @is_lower(first, ceiling) { @is_rejoined(first, result) }
+  claim if fails problem {
+    if @is_lower(first, ceiling) { @has_bad_limit(problem) }
+  }
+
+  start = @start()
+  var ramp = List<Entry<V>>()
+  for at in first..@window.size {
+    invariant @is_ramp_up(first, ceiling, ramp) and ramp.size == at - first
+
+    was = @window[at]
+    var entry = at_ceiling(start + at, if at == first { ceiling } else { was.ceiling }, was.floor)
+    if at > 0 {
+      before = ramp.last() else @window[at - 1]
+      reach = @rise_to(@gaps[at - 1], before.value)
+      if not can_hold(before.value, reach) { fail :bad_rise(start + at - 1) }
+      if reach < entry.value { entry = entry.held_by(before, reach) }
+      if not @is_fall_good(@gaps[at - 1], entry.value) { fail :bad_fall(start + at - 1) }
+    }
+
+    ramp.push(entry)
+
+    // An item passes on nothing new if it stays under its new ceiling, or at its old one.
+    if at == first and entry.is_held() { break }
+    if at > first and not entry.is_held() and not was.is_held() { break }
+  }
+
+  ramp
+}
+
+// Whether the last value that was handed out can fall to this ceiling by the window's item `last`.
+// Settling it only left room to fall to the lowest ceiling by the end of the window.
+fn Plan.can_fall_to(self, last: Size, ceiling: V) -> Bool fails LowerProblem {
+  require @first_waiting() <= last < @window.size
+  claim if succeeds and not result and @is_lower(last, ceiling) {
+    @is_out_of_reach(@start() + last, ceiling)
+  }
+
+  claim if fails problem {
+    if @is_lower(last, ceiling) { @has_bad_limit(problem) }
+  }
+
+  claim if succeeds and result and @handed_out > 0 and @has_risen() and @is_lower(last, ceiling) {
+    every whole: Whole<V, G> {
+      if @lowers_no_further(last, ceiling, whole) and @follows(1, whole) {
+        whole.causes[@start()] != @start() + last
+      }
+    }
+  }
+
+  if @handed_out == 0 { return true }
+  var most = ceiling
+  for at in reverse 0..last {
+    invariant if at == last { identical(most, ceiling) }
+    invariant if @lowest <= ceiling and ceiling == ceiling { most == most and @lowest <= most }
+
+    // No way down to the new ceiling has the item `at` above `most`.
+    invariant every rival: List<V> {
+      if @is_lower(last, ceiling) and @falls_to(@start() + last, ceiling, rival) {
+        rival[@start() + at] <= most
+      }
+    }
+
+    // Given the promise, the new ceiling doesn't take the item `at` under `most`.
+    invariant every whole: Whole<V, G> {
+      if @is_safe()
+          and @lowest <= ceiling
+          and @lowers_no_further(last, ceiling, whole)
+          and whole.causes[@start() + at] == @start() + last {
+        most <= whole.values[@start() + at]
+      }
+    }
+
+    prove every whole: Whole<V, G> {
+      if @is_lower(last, ceiling)
+          and @has_risen()
+          and @lowers_no_further(last, ceiling, whole)
+          and @follows(1, whole)
+          and whole.causes[@start()] == @start() + last {
+        most < @window[at + 1].value
+      }
+    } by {
+      cause_is_passed_back(whole, @start(), @start() + at + 1)
+      prove @rises_like(0, whole)
+      prove every i, entry in @window { whole.items[@start() + i].ceiling <= entry.ceiling }
+      ramp_is_under_window(self, at, whole)
+      prove most <= whole.values[@start() + at + 1]
+      prove most < @window[at].value
+      prove most < @window[at + 1].ceiling
+      prove @is_risen_from(@window[at], at + 1, @window[at + 1])
+    }
+
+    // The ramp down to the new ceiling starts here, so it asks nothing of the items before.
+    if @window[at + 1].value <= most { return true }
+    reach = @fall_from(@gaps[at], most)
+    if not can_hold(most, reach) { fail :bad_fall(@start() + at) }
+    most = reach
+  }
+
+  @window[0].value <= most
+}
