@@ -128,7 +128,7 @@ test "a limit that would force the value to move is refused" {
   expect highest_by(under([5, 5]), (_, v) => v, (_, v) => v - 1) fails :bad_fall(0)
 }
 
-test "a limit on rising is tried before later ceilings have lowered the value" {
+test "a limit on rising is tried before later ceilings have pulled the value down" {
   // This motor tops out at 5, and its limit would pull anything faster down to that.
   expect highest_by(under([0, 9, 9]), (_, v) => min(v + 3, 5), (_, v) => v + 1).values == [0, 3, 5]
   expect highest_by(under([9, 0]), (_, v) => min(v + 3, 5), (_, v) => v + 1) fails :bad_rise(0)

@@ -19,8 +19,12 @@ pub type Plan<V: Ordered + Plain, G: Owned> {
 
   added: Size = 0,
   handed_out: Size = 0,
-  added_by_last_take: Size = 0,  // This goes back to 0 when a ceiling is lowered.
-  open: phases.Open? = none,     // The phase that ends at the last item handed out.
+
+  // How many items, from the plan's start, a take has checked since the latest new ceiling. Those
+  // of them that still wait weren't settled then.
+  checked: Size = 0,
+
+  open: phases.Open? = none,  // The phase that ends at the last item handed out.
   is_finished: Bool = false,
 
   // This is only for the claims, whose terms are in proofs/plan_proof.stet. It takes no memory.
@@ -132,7 +136,7 @@ pub fn Plan.lower_ceiling(edit self, item: Int, ceiling: V) fails LowerProblem {
   ramp = @ramp_up(at, ceiling)
   if not @can_fall_to(at, ceiling) { fail :too_late(item) }
   @window[at..at + ramp.size].copy_from(ramp)
-  @added_by_last_take = 0
+  @checked = 0
   @history = proof_only(@history.lowering(item, ceiling))
 }
 
@@ -175,7 +179,7 @@ pub fn Plan.take_settled(edit self) -> Batch<V> fails PlanProblem {
   }
 
   batch = @hand_out(count)
-  @added_by_last_take = @added
+  @checked = @added
   batch
 }
 
@@ -212,6 +216,6 @@ pub fn Plan.finish(edit self) -> Batch<V> fails PlanProblem {
 
   // The proof is found without these steps, but only by a long search.
   prove if (old self).is_right() { @is_safe() and @has_risen() }
-  prove if (old self).is_right() { @is_last_take_current() }
+  prove if (old self).is_right() { @has_checked_unsettled() }
   batch
 }

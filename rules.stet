@@ -147,7 +147,8 @@ pub spec fn is_risen_to<V: Ordered + Plain>(
     }
 }
 
-// From the item `start` on, each of those is lowered just enough to fall in time for the next.
+// From the item `start` on, each risen value is pulled down just enough to fall in time for the
+// next.
 pub spec fn is_settled_from<V: Ordered + Plain>(
   start: Size,
   settled: [V],
@@ -194,8 +195,8 @@ pub spec fn breaks_ties<V: Ordered + Plain>(
     }
 }
 
-// Only one list of values and causes comes from rising and then settling in that way. That's what a
-// running plan has to match.
+// The values and causes come from one sweep forward and one back. Only one list of each does, and
+// that's what a running plan has to match.
 pub spec fn is_exact<V: Ordered + Plain>(
   items: [Item<V>],
   risen: [V],
@@ -209,7 +210,7 @@ pub spec fn is_exact<V: Ordered + Plain>(
     and are_passed_on(items, risen, values, causes)
 }
 
-// An item has the next one's cause if that lowered it, or else the one before's if that held it
+// An item has the next one's cause if that pulled it down, or else the one before's if that held it
 // down.
 pub spec fn are_passed_on<V: Ordered + Plain>(
   items: [Item<V>],

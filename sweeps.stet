@@ -81,14 +81,14 @@ fn sweep_forward<V: Ordered + Plain>(
   Draft { values, causes }
 }
 
-// Lowers each value that couldn't fall in time for the next. That never takes it below the next,
-// so it can't make a rise too steep, and one sweep each way is enough.
+// Pulls down each value that couldn't fall in time for the next. That never takes it below the
+// next, so it can't make a rise too steep, and one sweep each way is enough.
 fn Draft.sweep_backward<V: Ordered + Plain>(
   edit self,
   fall_from: pure fn(Size, V) -> V uses nothing,
 ) fails Problem<V> {
   claim @values.size == old @values.size
-  claim if succeeds { @is_lowered_from(0, old self, fall_from) }
+  claim if succeeds { @is_swept_back_from(0, old self, fall_from) }
   claim if fails problem {
     problem is :bad_fall(gap)
       and gap < @values.size - 1
@@ -98,7 +98,7 @@ fn Draft.sweep_backward<V: Ordered + Plain>(
 
   for gap in reverse 0..@values.size - 1 {
     // The values from here on are final, and those before are as the forward sweep left them.
-    invariant @is_lowered_from(gap, old self, fall_from)
+    invariant @is_swept_back_from(gap, old self, fall_from)
 
     reach = fall_from(gap, @values[gap + 1])
     if not can_hold(@values[gap + 1], reach) { fail :bad_fall(gap) }

@@ -7,9 +7,12 @@ part of lookahead
 fn Plan.ramp_up(self, first: Size, ceiling: V) -> List<Entry<V>> fails LowerProblem {
   require first < @window.size
   claim if succeeds { @is_ramp_up(first, ceiling, result) and result.size > 0 }
-  claim if succeeds and @has_risen() and @is_lower(first, ceiling) { @is_rejoined(first, result) }
+  claim if succeeds and @has_risen() and @is_new_ceiling(first, ceiling) {
+    @is_rejoined(first, result)
+  }
+
   claim if fails problem {
-    if @is_lower(first, ceiling) { @has_bad_limit(problem) }
+    if @is_new_ceiling(first, ceiling) { @has_bad_limit(problem) }
   }
 
   start = @start()
@@ -41,15 +44,19 @@ fn Plan.ramp_up(self, first: Size, ceiling: V) -> List<Entry<V>> fails LowerProb
 // Settling it only left room to fall to the lowest ceiling by the end of the window.
 fn Plan.can_fall_to(self, last: Size, ceiling: V) -> Bool fails LowerProblem {
   require @first_waiting() <= last < @window.size
-  claim if succeeds and not result and @is_lower(last, ceiling) {
+  claim if succeeds and not result and @is_new_ceiling(last, ceiling) {
     @is_out_of_reach(@start() + last, ceiling)
   }
 
   claim if fails problem {
-    if @is_lower(last, ceiling) { @has_bad_limit(problem) }
+    if @is_new_ceiling(last, ceiling) { @has_bad_limit(problem) }
   }
 
-  claim if succeeds and result and @handed_out > 0 and @has_risen() and @is_lower(last, ceiling) {
+  claim if succeeds
+      and result
+      and @handed_out > 0
+      and @has_risen()
+      and @is_new_ceiling(last, ceiling) {
     every whole: Whole<V, G> {
       if @lowers_no_further(last, ceiling, whole) and @follows(1, whole) {
         whole.causes[@start()] != @start() + last
@@ -65,7 +72,7 @@ fn Plan.can_fall_to(self, last: Size, ceiling: V) -> Bool fails LowerProblem {
 
     // No way down to the new ceiling has the item `at` above `most`.
     invariant every rival: List<V> {
-      if @is_lower(last, ceiling) and @falls_to(@start() + last, ceiling, rival) {
+      if @is_new_ceiling(last, ceiling) and @falls_to(@start() + last, ceiling, rival) {
         rival[@start() + at] <= most
       }
     }
@@ -81,7 +88,7 @@ fn Plan.can_fall_to(self, last: Size, ceiling: V) -> Bool fails LowerProblem {
     }
 
     prove every whole: Whole<V, G> {
-      if @is_lower(last, ceiling)
+      if @is_new_ceiling(last, ceiling)
           and @has_risen()
           and @lowers_no_further(last, ceiling, whole)
           and @follows(1, whole)

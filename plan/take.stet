@@ -2,8 +2,8 @@
 part of lookahead
 
 // How many of the window's items are settled. The worst that can come is the lowest ceiling, after
-// a gap that allows no fall. It would become the cause of each item that it lowered, and it stops
-// at the first that it doesn't lower. Nothing can get past that item to those before it.
+// a gap that allows no fall. It would become the cause of each item that it pulled down, and it
+// stops at the first that it doesn't. Nothing can get past that item to those before it.
 fn Plan.count_settled(self) -> Size fails PlanProblem {
   claim if succeeds { result <= @window.size }
   claim if succeeds and result > 0 and @is_safe() {
@@ -14,7 +14,10 @@ fn Plan.count_settled(self) -> Size fails PlanProblem {
     }
   }
 
-  claim if succeeds and @is_last_take_current() { @could_all_change(max(result, @first_waiting())) }
+  claim if succeeds and @has_checked_unsettled() {
+    @could_all_change(max(result, @first_waiting()))
+  }
+
   claim if fails problem {
     problem is :bad_fall(_) and if @is_safe() { @is_to_blame(problem) }
   }
@@ -46,14 +49,14 @@ fn Plan.count_settled(self) -> Size fails PlanProblem {
     if @window[at].value <= worst { return at + 1 }
 
     // The last take started here from the same worst value, and left no settled item waiting.
-    if @start() + at + 1 == @added_by_last_take and worst <= @lowest {
+    if @start() + at + 1 == @checked and worst <= @lowest {
       prove every whole: Whole<V, G> {
-        if @is_last_take_current() and @is_part_of(whole) and @is_lowest_by(@added, whole) {
+        if @has_checked_unsettled() and @is_part_of(whole) and @is_lowest_by(@added, whole) {
           are_caused_later(@handed_out, @added, whole)
         }
       } by {
         prove worst == whole.values[@start() + at]
-        prove @is_lowest_by(@added_by_last_take, whole)
+        prove @is_lowest_by(@checked, whole)
         prove every earlier in @handed_out..@start() + at {
           whole.causes[earlier] == whole.causes[@start() + at]
         } by {
@@ -101,7 +104,7 @@ fn Plan.hand_out(edit self, count: Size) -> Batch<V> fails PlanProblem {
   }
 
   if count <= @first_waiting() { return Batch {} }
-  entries = @lowered(count)
+  entries = @swept_back(count)
 
   start = @start()
   (first, next) = (@first_waiting(), @handed_out)
@@ -127,11 +130,11 @@ fn Plan.hand_out(edit self, count: Size) -> Batch<V> fails PlanProblem {
   batch
 }
 
-// The first `count` items of the window, each lowered enough to fall in time for the next.
-fn Plan.lowered(self, count: Size) -> List<Entry<V>> fails PlanProblem {
+// The first `count` items of the window, each pulled down enough to fall in time for the next.
+fn Plan.swept_back(self, count: Size) -> List<Entry<V>> fails PlanProblem {
   require count <= @window.size
   claim if succeeds { result.size == count }
-  claim if succeeds { @is_lowered_from(0, result) }
+  claim if succeeds { @is_swept_back_from(0, result) }
   claim if fails problem {
     if @is_safe() { @is_to_blame(problem) }
   }
@@ -142,7 +145,7 @@ fn Plan.lowered(self, count: Size) -> List<Entry<V>> fails PlanProblem {
 
   var entries = copy @window[..count]
   for at in reverse 0..count - 1 {
-    invariant @is_lowered_from(at, entries)
+    invariant @is_swept_back_from(at, entries)
     invariant if @is_safe() {
       every entry in entries { @lowest <= entry.value }
     }
@@ -161,7 +164,7 @@ fn Plan.lowered(self, count: Size) -> List<Entry<V>> fails PlanProblem {
   entries
 }
 
-// Carries the open phase along the window's first items, once they're lowered, and returns the
+// Carries the open phase along the window's first items, once they're swept back, and returns the
 // phases that end on the way.
 fn Plan.close_phases(edit self, entries: [Entry<V>]) -> List<Phase> {
   require 0 < entries.size <= @window.size

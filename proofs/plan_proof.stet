@@ -131,7 +131,7 @@ spec fn Plan.is_out_of_reach(self, item: Int, ceiling: V) -> Bool {
 }
 
 // It's a good ceiling for this waiting item of the window, and lower than its present one.
-spec fn Plan.is_lower(self, at: Size, ceiling: V) -> Bool {
+spec fn Plan.is_new_ceiling(self, at: Size, ceiling: V) -> Bool {
   @is_safe()
     and @first_waiting() <= at < @window.size
     and ceiling == ceiling
@@ -204,7 +204,9 @@ spec fn Plan.is_ramp_up(self, first: Size, ceiling: V, ramp: [Entry<V>]) -> Bool
       and (if at > 0 {
         plan_rules.lets_hold(entry.value, @fall_from(@gaps[at - 1], entry.value))
       })
-      and if @is_lower(first, ceiling) { entry.value == entry.value and @lowest <= entry.value }
+      and if @is_new_ceiling(first, ceiling) {
+        entry.value == entry.value and @lowest <= entry.value
+      }
   }
 }
 
@@ -217,7 +219,7 @@ spec fn Plan.is_rejoined(self, first: Size, ramp: [Entry<V>]) -> Bool {
 
 // What the backward sweep has made of the window's first items, once it has crossed the gaps from
 // `first` on.
-spec fn Plan.is_lowered_from(self, first: Int, entries: [Entry<V>]) -> Bool {
+spec fn Plan.is_swept_back_from(self, first: Int, entries: [Entry<V>]) -> Bool {
   entries.size <= @window.size and every at, entry in entries {
     if first <= at < entries.size - 1 {
       next = entries[at + 1]
@@ -286,7 +288,7 @@ spec fn Plan.shares(self, count: Int, whole: Whole<V, G>) -> Bool {
     and every at in 0..end { identical(@history.items[at], whole.items[at]) }
 }
 
-// No later item of the whole list lowers this one.
+// No later item of the whole list pulls this one down.
 spec fn is_anchor<V: Ordered + Plain, G: Owned>(whole: Whole<V, G>, at: Int) -> Bool {
   0 <= at < whole.values.size and at < whole.risen.size and not (whole.values[at] < whole.risen[at])
 }
@@ -307,7 +309,7 @@ spec fn Plan.follows(self, count: Int, whole: Whole<V, G>) -> Bool {
   }
 }
 
-// The answers so far are the whole list's, and no later item lowers the last of them.
+// The answers so far are the whole list's, and no later item pulls down the last of them.
 spec fn Plan.has_answered(self, whole: Whole<V, G>) -> Bool {
   @history.agrees(whole.items, whole.values, whole.causes)
     and (@handed_out == 0 or is_anchor(whole, @start()))
@@ -342,7 +344,7 @@ spec fn Plan.follows_phases(self, whole: Whole<V, G>) -> Bool {
 // Whatever is added later, or lowered in time, what has been handed out is what the whole list
 // gives.
 internal spec fn Plan.is_right(self) -> Bool {
-  @is_safe() and @has_risen() and @is_last_take_current() and every whole: Whole<V, G> {
+  @is_safe() and @has_risen() and @has_checked_unsettled() and every whole: Whole<V, G> {
     if @could_lower_to(whole) {
       @follows(@first_waiting(), whole)
         and if @is_in_time(whole) { @has_answered(whole) and @follows_phases(whole) }
@@ -460,10 +462,10 @@ spec fn Plan.could_all_change(self, first: Size) -> Bool {
 }
 
 // The same still goes for the items that the last take left waiting.
-spec fn Plan.is_last_take_current(self) -> Bool {
-  @added_by_last_take <= @added and every whole: Whole<V, G> {
-    if @could_become(whole) and @is_lowest_by(@added_by_last_take, whole) {
-      are_caused_later(@handed_out, @added_by_last_take, whole)
+spec fn Plan.has_checked_unsettled(self) -> Bool {
+  @checked <= @added and every whole: Whole<V, G> {
+    if @could_become(whole) and @is_lowest_by(@checked, whole) {
+      are_caused_later(@handed_out, @checked, whole)
     }
   }
 }
@@ -544,8 +546,8 @@ proof fn follows_while_shared<V: Ordered + Plain, G: Owned>(
   if count > plan.first_waiting() { follows_while_shared(plan, count - 1, whole) }
 }
 
-// A later item that lowers the window's first one also lowers each on the way to it. That's so even
-// if the whole list's forward sweep differs from the window's, under its lower ceilings.
+// A later item that pulls down the window's first one also pulls down each on the way to it. That's
+// so even if the whole list's forward sweep differs from the window's, under its lower ceilings.
 proof fn ramp_is_under_window<V: Ordered + Plain, G: Owned>(
   plan: Plan<V, G>,
   at: Int,

@@ -12,10 +12,10 @@ spec fn Draft.is_swept_to<V: Ordered + Plain>(
     is_at_ceiling = identical(@values[at], item.ceiling) and @causes[at] == at
     if 0 < at <= end {
       reach = rise_to(at - 1, @values[at - 1])
-      is_lowered =
+      is_held =
         identical(@values[at], reach) and @causes[at] == @causes[at - 1] and @causes[at] < at
       can_hold(@values[at - 1], reach)
-        and if reach < item.ceiling { is_lowered } else { is_at_ceiling }
+        and if reach < item.ceiling { is_held } else { is_at_ceiling }
     } else {
       is_at_ceiling
     }
@@ -23,7 +23,7 @@ spec fn Draft.is_swept_to<V: Ordered + Plain>(
 }
 
 // What the backward sweep has made of `before`, once it has crossed the gaps from `start` on.
-spec fn Draft.is_lowered_from<V: Ordered + Plain>(
+spec fn Draft.is_swept_back_from<V: Ordered + Plain>(
   self,
   start: Int,
   before: Draft<V>,
@@ -33,9 +33,9 @@ spec fn Draft.is_lowered_from<V: Ordered + Plain>(
     is_unchanged = identical(@values[at], before.values[at]) and @causes[at] == before.causes[at]
     if start <= at < @values.size - 1 {
       reach = fall_from(at, @values[at + 1])
-      is_lowered = identical(@values[at], reach) and @causes[at] == @causes[at + 1]
+      is_held = identical(@values[at], reach) and @causes[at] == @causes[at + 1]
       can_hold(@values[at + 1], reach)
-        and if reach < before.values[at] { is_lowered } else { is_unchanged }
+        and if reach < before.values[at] { is_held } else { is_unchanged }
     } else {
       is_unchanged
     }
@@ -51,13 +51,13 @@ proof fn two_sweeps_suffice<V: Ordered + Plain>(
 ) {
   require every item in items { item.ceiling == item.ceiling }
   require forward.is_swept_to(items.size - 1, items, rise_to)
-  require draft.is_lowered_from(0, forward, fall_from)
+  require draft.is_swept_back_from(0, forward, fall_from)
   claim is_under_ceilings(items, draft.values)
   claim obeys_limits(draft.values, rise_to, fall_from)
   claim is_traced(items, draft.values, draft.causes, rise_to, fall_from)
   claim every at, cause in draft.causes { (cause > at) == (draft.values[at] < forward.values[at]) }
 
-  // A value that the backward sweep lowered is still no lower than the next.
+  // A value that the backward sweep pulled down is still no lower than the next.
   prove every gap in 0..items.size - 1 {
     draft.values[gap] <= fall_from(gap, draft.values[gap + 1])
       and (identical(draft.values[gap], forward.values[gap])
@@ -65,7 +65,7 @@ proof fn two_sweeps_suffice<V: Ordered + Plain>(
   }
 
   // If a rise held a value down, the one before it is no higher, and so the backward sweep can only
-  // lower that if it lowers both.
+  // pull that down if it pulls down both.
   prove every at in 1..items.size {
     if forward.causes[at] < at and identical(draft.values[at], forward.values[at]) {
       identical(draft.values[at - 1], forward.values[at - 1])
