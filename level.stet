@@ -6,6 +6,10 @@ pub trait Level: Number + Plain {
   plus(self, amount: Self) -> Self uses nothing
 }
 
+// An amount is zero or more, and so isn't NaN. It has to be checked by itself, since a negative one
+// can vanish in a sum by rounding.
+pub fn is_amount<V: Level>(amount: V) -> Bool { amount >= 0 }
+
 // No ceiling is above the largest Int, so a sum that stops there rules out nothing. As an amount it
 // means no limit, so it gets there even from a negative value.
 Int is Level {

@@ -11,7 +11,7 @@ part proofs/plan_proof
 
 must only panic explicitly
 
-import ./level { Level }
+import ./level { Level, is_amount }
 import ./phases
 import ./plan_rules { History, Whole }
 import ./rules {
@@ -145,10 +145,10 @@ pub fn highest<V: Level>(
     }
   }
 
-  // highest_by only sees the sums, and a negative amount can vanish in one by rounding.
+  // highest_by only sees the sums.
   for gap in 0..items.size - 1 {
-    if not (rise(gap) >= 0) { fail :bad_rise(gap) }
-    if not (fall(gap) >= 0) { fail :bad_fall(gap) }
+    if not is_amount(rise(gap)) { fail :bad_rise(gap) }
+    if not is_amount(fall(gap)) { fail :bad_fall(gap) }
   }
 
   proof amounts_keep_the_promise(items.size, rise, fall)

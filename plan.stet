@@ -7,9 +7,10 @@ part of lookahead
 // G is what each gap brings, such as its Amounts or a distance.
 pub type Plan<V: Ordered + Plain, G: Owned> {
   lowest: V,
-  rise_to: fn(G, V) -> V,
-  fall_from: fn(G, V) -> V,
-  find_fault: fn(Size, G) -> PlanProblem?,
+
+  // These come from plan/limits.stet, and give none in place of a bad answer.
+  rise_to: fn(G, V) -> V?,
+  fall_from: fn(G, V) -> V?,
 
   // The last item that was handed out, if any, and those that wait. Each is as high as its own
   // ceiling and those before it allow.
@@ -40,7 +41,7 @@ pub type Plan<V: Ordered + Plain, G: Owned> {
 // Starts a plan for Ints, F64s or F32s, whose gaps each bring two fixed amounts. No item may have a
 // ceiling under `lowest`.
 pub fn start_plan<V: Level>(lowest: V) -> Plan<V, Amounts<V>> fails PlanProblem {
-  Plan { ..start_plan_by(lowest, rise_by_amount, fall_by_amount), find_fault: find_bad_amount }
+  empty_plan(lowest, rise_by_amount, fall_by_amount)
 }
 
 // Starts a plan whose limits depend on the value. The functions are like highest_by's, but are
@@ -51,8 +52,16 @@ pub fn start_plan_by<V: Ordered + Plain, G: Owned>(
   take rise_to: fn(G, V) -> V,
   take fall_from: fn(G, V) -> V,
 ) -> Plan<V, G> fails PlanProblem {
+  empty_plan(lowest, ask(rise_to, _, _), ask(fall_from, _, _))
+}
+
+fn empty_plan<V: Ordered + Plain, G: Owned>(
+  lowest: V,
+  take rise_to: fn(G, V) -> V?,
+  take fall_from: fn(G, V) -> V?,
+) -> Plan<V, G> fails PlanProblem {
   if lowest != lowest { fail :lowest_not_a_number }
-  Plan { lowest, rise_to, fall_from, find_fault: find_no_fault }
+  Plan { lowest, rise_to, fall_from }
 }
 
 // The number of items that have been added, and not yet handed out.
@@ -81,14 +90,11 @@ pub fn Plan.add(edit self, item: Item<V>, take gap: G? = none) fails PlanProblem
   var entry = at_ceiling(number, item.ceiling, item.floor)
   if @window.last() is some(before) {
     brought = take gap else fail :missing_gap(number - 1)
-    if @find_fault(number - 1, brought) is some(problem) { fail problem }
-
-    reach = @rise_to(brought, before.value)
-    if not can_hold(before.value, reach) { fail :bad_rise(number - 1) }
+    reach = @rise_to(brought, before.value) else fail :bad_rise(number - 1)
     if reach < entry.value { entry = entry.held_by(before, reach) }
 
     // No call mends a gap once it's in the plan, so a bad one could fail every take from then on.
-    if not (@is_fall_good(brought, @lowest) and @is_fall_good(brought, entry.value)) {
+    if @fall_from(brought, @lowest) is none or @fall_from(brought, entry.value) is none {
       fail :bad_fall(number - 1)
     }
 

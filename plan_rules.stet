@@ -1,6 +1,6 @@
 // The words in which a running plan's claims are stated. Like rules.stet, none of this is compiled.
 import ./lookahead { Answer, Batch, Item, Phase }
-import ./rules { is_full_step, is_within, meets_floor }
+import ./rules { meets_floor }
 
 // All that a plan has accepted, and all that it has handed out.
 pub spec data History<V, G> {
@@ -38,6 +38,21 @@ pub spec fn lets_hold<V: Ordered + Plain>(value: V, reach: V) -> Bool {
   reach == reach and value <= reach
 }
 
+// The value doesn't go up from `from` to `to`, or the limit's answer is good and allows that.
+pub spec fn is_within<V: Ordered + Plain>(from: V, to: V, answer: V?) -> Bool {
+  to <= from or (answer is some(reach) and to <= reach)
+}
+
+// The limit's answer is good, and `to` is the lower of that and `top`.
+pub spec fn is_full_step<V: Ordered + Plain>(from: V, to: V, answer: V?, top: V) -> Bool {
+  answer is some(reach) and rules.is_full_step(from, to, reach, top)
+}
+
+// Both answers are good, and the first is less.
+pub spec fn reaches_less<V: Ordered + Plain>(answer: V?, other: V?) -> Bool {
+  answer is some(reach) and other is some(other_reach) and reach < other_reach
+}
+
 // The value that an item has, or would have without its floor.
 pub spec fn value_of<V: Ordered + Plain>(answer: Answer<V>) -> V {
   match answer {
@@ -59,8 +74,8 @@ pub spec fn is_in_bounds<V: Ordered + Plain>(answer: Answer<V>, at: Int, item: I
 // limit. It makes no difference which call handed out which.
 pub spec fn History.is_safe<V: Ordered + Plain, G: Owned>(
   self,
-  rise_to: pure fn(G, V) -> V uses nothing,
-  fall_from: pure fn(G, V) -> V uses nothing,
+  rise_to: pure fn(G, V) -> V? uses nothing,
+  fall_from: pure fn(G, V) -> V? uses nothing,
 ) -> Bool {
   @answers.size <= @items.size
     and @gaps.size == max(@items.size - 1, 0)
@@ -148,12 +163,12 @@ pub spec fn keeps_promise<V: Ordered + Plain, G: Owned>(
   lowest: V,
   gaps: [G],
   values: [V],
-  fall_from: pure fn(G, V) -> V uses nothing,
+  fall_from: pure fn(G, V) -> V? uses nothing,
 ) -> Bool {
   gaps.size == max(values.size - 1, 0) and every at, gap in gaps {
     every lower: V {
       if lower == lower and lowest <= lower <= values[at + 1] {
-        not (fall_from(gap, values[at + 1]) < fall_from(gap, lower))
+        not reaches_less(fall_from(gap, values[at + 1]), fall_from(gap, lower))
       }
     }
   }
@@ -164,7 +179,7 @@ pub spec fn keeps_promise<V: Ordered + Plain, G: Owned>(
 pub spec fn treats_equals_alike<V: Ordered + Plain, G: Owned>(
   gaps: [G],
   values: [V],
-  fall_from: pure fn(G, V) -> V uses nothing,
+  fall_from: pure fn(G, V) -> V? uses nothing,
 ) -> Bool {
   gaps.size == max(values.size - 1, 0) and every at, gap in gaps {
     every equal: V {
@@ -186,8 +201,8 @@ pub spec data Whole<V, G> {
 // This is rules.is_exact, for limits that are given what each gap brought.
 pub spec fn Whole.is_exact<V: Ordered + Plain, G: Owned>(
   self,
-  rise_to: pure fn(G, V) -> V uses nothing,
-  fall_from: pure fn(G, V) -> V uses nothing,
+  rise_to: pure fn(G, V) -> V? uses nothing,
+  fall_from: pure fn(G, V) -> V? uses nothing,
 ) -> Bool {
   last = @items.size - 1
   rules.are_passed_on(@items, @risen, @values, @causes)

@@ -78,19 +78,8 @@ fn compare<V: Level>(
     result.plan.agrees(items, profile)
   }
 
-  // A gap is refused just if an amount is negative or NaN.
-  claim if succeeds {
-    every gap: Size {
-      every amounts: Amounts<V> {
-        match result.plan.fault_in(gap, amounts) {
-          none => amounts.rise >= 0 and amounts.fall >= 0
-          some(:bad_rise(at)) => at == gap and not (amounts.rise >= 0)
-          some(:bad_fall(at)) => at == gap and not (amounts.fall >= 0)
-          else => false
-        }
-      }
-    }
-  }
+  // A limit is bad just if its amount is negative or NaN.
+  claim if succeeds { result.plan.has_limits(rise_by_amount, fall_by_amount) }
 
   var plan = new_plan(lowest)
   accepted = make_calls(edit plan, calls)
@@ -206,15 +195,14 @@ fn compare_by<V: Keyed>(
   claim if succeeds
       and result.profile is some(profile)
       and result.plan.could_be_given(items, gaps) {
-    if keeps_promise(lowest, gaps, profile.values, fall_by_table) {
+    if keeps_promise(lowest, gaps, profile.values, good_fall_by_table) {
       result.plan.agrees(items, profile)
     }
   }
 
+  // A limit is bad just if the caller's function gives NaN, or less than it was given.
   claim if succeeds {
-    every gap: Size {
-      every limits: Limits<V> { result.plan.fault_in(gap, limits) is none }
-    }
+    result.plan.has_limits(good_rise_by_table, good_fall_by_table)
   }
 
   var plan = new_plan_by(lowest)
@@ -230,7 +218,7 @@ fn compare_by<V: Keyed>(
 
   prove every risen: List<V> {
     if plan.could_be_given(items, gaps)
-        and keeps_promise(lowest, gaps, profile.values, fall_by_table)
+        and keeps_promise(lowest, gaps, profile.values, good_fall_by_table)
         and rules.is_exact(
           bare,
           risen,
@@ -251,7 +239,7 @@ fn compare_by<V: Keyed>(
       phases: profile.phases,
     }
 
-    stays_above(whole, lowest, rise_by_table, fall_by_table)
+    stays_above(whole, lowest, good_rise_by_table, good_fall_by_table)
     prove plan.could_become(whole)
   }
 
@@ -296,8 +284,23 @@ pub fn live_pairs_by(it: Case<Pair, Limits<Pair>>) {
   _ = compare_by(it.lowest, it.calls, it.items, it.gaps)
 }
 
-spec fn rise_by_amount<V: Level>(gap: Amounts<V>, before: V) -> V { before.plus(gap.rise) }
-spec fn fall_by_amount<V: Level>(gap: Amounts<V>, after: V) -> V { after.plus(gap.fall) }
+spec fn rise_by_amount<V: Level>(gap: Amounts<V>, before: V) -> V? {
+  if gap.rise >= 0 { some(before.plus(gap.rise)) } else { none }
+}
+
+spec fn fall_by_amount<V: Level>(gap: Amounts<V>, after: V) -> V? {
+  if gap.fall >= 0 { some(after.plus(gap.fall)) } else { none }
+}
+
+spec fn good_rise_by_table<V: Keyed>(limits: Limits<V>, before: V) -> V? {
+  reach = rise_by_table(limits, before)
+  if lets_hold(before, reach) { some(reach) } else { none }
+}
+
+spec fn good_fall_by_table<V: Keyed>(limits: Limits<V>, after: V) -> V? {
+  reach = fall_by_table(limits, after)
+  if lets_hold(after, reach) { some(reach) } else { none }
+}
 
 proof fn amounts_keep_promise<V: Level>(lowest: V, gaps: [Amounts<V>], values: [V]) {
   claim if gaps.size == max(values.size - 1, 0) and every gap in gaps { gap.fall >= 0 } {
@@ -310,8 +313,8 @@ proof fn amounts_keep_promise<V: Level>(lowest: V, gaps: [Amounts<V>], values: [
 proof fn stays_above<V: Ordered + Plain, G: Owned>(
   whole: Whole<V, G>,
   lowest: V,
-  rise_to: pure fn(G, V) -> V uses nothing,
-  fall_from: pure fn(G, V) -> V uses nothing,
+  rise_to: pure fn(G, V) -> V? uses nothing,
+  fall_from: pure fn(G, V) -> V? uses nothing,
 ) {
   require whole.is_exact(rise_to, fall_from), every item in whole.items { lowest <= item.ceiling }
   claim every value in whole.values { lowest <= value }

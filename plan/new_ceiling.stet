@@ -24,10 +24,9 @@ fn Plan.ramp_up(self, first: Size, ceiling: V) -> List<Entry<V>> fails LowerProb
     var entry = at_ceiling(start + at, if at == first { ceiling } else { was.ceiling }, was.floor)
     if at > 0 {
       before = ramp.last() else @window[at - 1]
-      reach = @rise_to(@gaps[at - 1], before.value)
-      if not can_hold(before.value, reach) { fail :bad_rise(start + at - 1) }
+      reach = @rise_to(@gaps[at - 1], before.value) else fail :bad_rise(start + at - 1)
       if reach < entry.value { entry = entry.held_by(before, reach) }
-      if not @is_fall_good(@gaps[at - 1], entry.value) { fail :bad_fall(start + at - 1) }
+      if @fall_from(@gaps[at - 1], entry.value) is none { fail :bad_fall(start + at - 1) }
     }
 
     ramp.push(entry)
@@ -68,7 +67,7 @@ fn Plan.can_fall_to(self, last: Size, ceiling: V) -> Bool fails LowerProblem {
   var most = ceiling
   for at in reverse 0..last {
     invariant if at == last { identical(most, ceiling) }
-    invariant if @lowest <= ceiling and ceiling == ceiling { most == most and @lowest <= most }
+    invariant if @is_new_ceiling(last, ceiling) { most == most and @lowest <= most }
 
     // No way down to the new ceiling has the item `at` above `most`.
     invariant every rival: List<V> {
@@ -79,8 +78,7 @@ fn Plan.can_fall_to(self, last: Size, ceiling: V) -> Bool fails LowerProblem {
 
     // Given the promise, the new ceiling doesn't take the item `at` under `most`.
     invariant every whole: Whole<V, G> {
-      if @is_safe()
-          and @lowest <= ceiling
+      if @is_new_ceiling(last, ceiling)
           and @lowers_no_further(last, ceiling, whole)
           and whole.causes[@start() + at] == @start() + last {
         most <= whole.values[@start() + at]
@@ -108,9 +106,7 @@ fn Plan.can_fall_to(self, last: Size, ceiling: V) -> Bool fails LowerProblem {
 
     // The ramp down to the new ceiling starts here, so it asks nothing of the items before.
     if @window[at + 1].value <= most { return true }
-    reach = @fall_from(@gaps[at], most)
-    if not can_hold(most, reach) { fail :bad_fall(@start() + at) }
-    most = reach
+    most = @fall_from(@gaps[at], most) else fail :bad_fall(@start() + at)
   }
 
   @window[0].value <= most

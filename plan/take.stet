@@ -26,6 +26,7 @@ fn Plan.count_settled(self) -> Size fails PlanProblem {
   for at in reverse @first_waiting()..@window.size {
     invariant if at == @window.size { identical(worst, @lowest) }
     invariant if @is_safe() { worst == worst and @lowest <= worst }
+    invariant if @is_safe() and at < @window.size { worst < @window[at].value }
 
     // Given the promise, only lowering a ceiling can make a later item take the item `at` under
     // `worst`.
@@ -147,7 +148,7 @@ fn Plan.swept_back(self, count: Size) -> List<Entry<V>> fails PlanProblem {
   for at in reverse 0..count - 1 {
     invariant @is_swept_back_from(at, entries)
     invariant if @is_safe() {
-      every entry in entries { @lowest <= entry.value }
+      every entry in entries { entry.value == entry.value and @lowest <= entry.value }
     }
 
     invariant every whole: Whole<V, G> {
@@ -162,6 +163,16 @@ fn Plan.swept_back(self, count: Size) -> List<Entry<V>> fails PlanProblem {
   }
 
   entries
+}
+
+// The most that the value may be before one of the window's gaps, given the value after it.
+fn Plan.fall_across(self, at: Size, after: V) -> V fails PlanProblem {
+  require at < @gaps.size
+  claim if fails problem {
+    if @is_safe() and @lowest <= after <= @window[at + 1].value { @is_to_blame(problem) }
+  }
+
+  @fall_from(@gaps[at], after) else fail :bad_fall(@start() + at)
 }
 
 // Carries the open phase along the window's first items, once they're swept back, and returns the

@@ -20,8 +20,7 @@ spec fn Plan.can_add(self, item: Item<V>, gap: G?) -> Bool {
     and not (item.ceiling < @lowest)
     and if @window.last() is some(before) {
       gap is some(brought)
-        and @find_fault(@added - 1, brought) is none
-        and plan_rules.lets_hold(before.value, @rise_to(brought, before.value))
+        and @rise_to(brought, before.value) is not none
         and @is_good_gap(brought, @most_after(before, brought, item))
     }
 }
@@ -37,14 +36,16 @@ internal spec fn Plan.accepts_first_item(self, lowest: V) -> Bool {
 
 // The most that the next item can rise to, under its own ceiling and those before it.
 spec fn Plan.most_after(self, before: Entry<V>, gap: G, item: Item<V>) -> V {
-  reach = @rise_to(gap, before.value)
-  if reach < item.ceiling { reach } else { item.ceiling }
+  if @rise_to(gap, before.value) is some(reach) and reach < item.ceiling {
+    reach
+  } else {
+    item.ceiling
+  }
 }
 
 // The limit on falling gives good answers for the lowest ceiling, and for the value after the gap.
 spec fn Plan.is_good_gap(self, gap: G, after: V) -> Bool {
-  plan_rules.lets_hold(@lowest, @fall_from(gap, @lowest))
-    and plan_rules.lets_hold(after, @fall_from(gap, after))
+  @fall_from(gap, @lowest) is not none and @fall_from(gap, after) is not none
 }
 
 // That's so before each item that waits, for the most that it can rise to.
@@ -54,10 +55,6 @@ internal spec fn Plan.has_good_gaps(self) -> Bool {
 
 // The problem is a real fault in this item or its gap.
 spec fn Plan.is_refusal(self, problem: PlanProblem, item: Item<V>, gap: G?) -> Bool {
-  if @added > 0 and gap is some(brought) and @find_fault(@added - 1, brought) == problem {
-    return true
-  }
-
   match problem {
     :finished => @is_finished
     :not_a_number(at) => at == @added and not rules.is_number(item)
@@ -66,7 +63,7 @@ spec fn Plan.is_refusal(self, problem: PlanProblem, item: Item<V>, gap: G?) -> B
     :bad_rise(at) => at == @added - 1
       and gap is some(brought)
       and @window.last() is some(before)
-      and not plan_rules.lets_hold(before.value, @rise_to(brought, before.value))
+      and @rise_to(brought, before.value) is none
     :bad_fall(at) => at == @added - 1
       and gap is some(brought)
       and @window.last() is some(before)
@@ -95,8 +92,7 @@ spec fn Plan.has_bad_limit(self, problem: LowerProblem) -> Bool {
   History { items, gaps, .. } = @history
   match problem {
     :bad_rise(gap) => gap < gaps.size and gap < items.size and any value: V {
-      @lowest <= value <= items[gap].ceiling
-        and not plan_rules.lets_hold(value, @rise_to(gaps[gap], value))
+      @lowest <= value <= items[gap].ceiling and @rise_to(gaps[gap], value) is none
     }
     :bad_fall(gap) => @is_to_blame(:bad_fall(gap))
     else => false
@@ -114,9 +110,9 @@ spec fn Plan.falls_to(self, item: Int, ceiling: V, rival: [V]) -> Bool {
     and every gap in @start()..item {
       after = rival[gap + 1]
       reach = @fall_from(gaps[gap], after)
-      rules.is_within(after, rival[gap], reach) and every higher: V {
+      plan_rules.is_within(after, rival[gap], reach) and every higher: V {
         if higher == higher and after <= higher <= items[gap + 1].ceiling {
-          reach <= @fall_from(gaps[gap], higher)
+          not plan_rules.reaches_less(@fall_from(gaps[gap], higher), reach)
         }
       }
     }
@@ -147,11 +143,24 @@ internal spec fn Plan.has_handed_out_under(self, item: Int, ceiling: V) -> Bool 
   if 0 <= item < @history.answers.size { plan_rules.value_of(@history.answers[item]) <= ceiling }
 }
 
+// Given a number, neither limit ever answers with NaN or with less.
+spec fn Plan.has_only_good_answers(self) -> Bool {
+  every gap: G {
+    every value: V {
+      if value == value {
+        (if @rise_to(gap, value) is some(reach) { plan_rules.lets_hold(value, reach) })
+          and if @fall_from(gap, value) is some(reach) { plan_rules.lets_hold(value, reach) }
+      }
+    }
+  }
+}
+
 // What has been handed out is safe, and so is the way from there through the window.
 internal spec fn Plan.is_safe(self) -> Bool {
   History { items, gaps, answers, .. } = @history
   start = @start()
   @lowest == @lowest
+    and @has_only_good_answers()
     and items.size == @added
     and gaps.size == max(@added - 1, 0)
     and answers.size == @handed_out
@@ -167,7 +176,9 @@ internal spec fn Plan.is_safe(self) -> Bool {
         and rules.is_number(items[start + at])
     })
     and every at, gap in @gaps {
-      identical(gap, gaps[start + at]) and @window[at + 1].value <= @rise_to(gap, @window[at].value)
+      identical(gap, gaps[start + at])
+        and @rise_to(gap, @window[at].value) is some(reach)
+        and @window[at + 1].value <= reach
     }
 }
 
@@ -179,8 +190,8 @@ spec fn Plan.is_risen_from(self, before: Entry<V>, at: Int, entry: Entry<V>) -> 
     and identical(entry.cause_ceiling, entry.ceiling)
   if at == 0 { return @handed_out > 0 or is_at_ceiling }
 
-  reach = @rise_to(@gaps[at - 1], before.value)
-  plan_rules.lets_hold(before.value, reach)
+  @rise_to(@gaps[at - 1], before.value) is some(reach)
+    and plan_rules.lets_hold(before.value, reach)
     and if reach < entry.ceiling {
       identical(entry.value, reach)
         and entry.cause == before.cause
@@ -200,12 +211,11 @@ spec fn Plan.is_ramp_up(self, first: Size, ceiling: V, ramp: [Entry<V>]) -> Bool
     at = first + i
     identical(entry.ceiling, if i == 0 { ceiling } else { @window[at].ceiling })
       and identical(entry.floor, @window[at].floor)
-      and @is_risen_from(if i == 0 { @window[max(at - 1, 0)] } else { ramp[i - 1] }, at, entry)
-      and (if at > 0 {
-        plan_rules.lets_hold(entry.value, @fall_from(@gaps[at - 1], entry.value))
-      })
+      and (if at > 0 { @fall_from(@gaps[at - 1], entry.value) is not none })
       and if @is_new_ceiling(first, ceiling) {
-        entry.value == entry.value and @lowest <= entry.value
+        entry.value == entry.value
+          and @lowest <= entry.value
+          and @is_risen_from(if i == 0 { @window[max(at - 1, 0)] } else { ramp[i - 1] }, at, entry)
       }
   }
 }
@@ -223,8 +233,8 @@ spec fn Plan.is_swept_back_from(self, first: Int, entries: [Entry<V>]) -> Bool {
   entries.size <= @window.size and every at, entry in entries {
     if first <= at < entries.size - 1 {
       next = entries[at + 1]
-      reach = @fall_from(@gaps[at], next.value)
-      plan_rules.lets_hold(next.value, reach)
+      @fall_from(@gaps[at], next.value) is some(reach)
+        and (if @is_safe() { plan_rules.lets_hold(next.value, reach) })
         and if reach < @window[at].value {
           Entry { ceiling, floor, .. } = @window[at]
           at >= @first_waiting()
@@ -387,11 +397,20 @@ internal spec fn Plan.is_set_up_like(self, other: Plan<V, G>) -> Bool {
   identical(@lowest, other.lowest)
     and identical(@rise_to, other.rise_to)
     and identical(@fall_from, other.fall_from)
-    and identical(@find_fault, other.find_fault)
 }
 
-internal spec fn Plan.fault_in(self, gap: Size, brought: G) -> PlanProblem? {
-  @find_fault(gap, brought)
+// The plan's limits answer as these do, at every gap and for every value.
+internal spec fn Plan.has_limits(
+  self,
+  rise_to: pure fn(G, V) -> V? uses nothing,
+  fall_from: pure fn(G, V) -> V? uses nothing,
+) -> Bool {
+  every gap: G {
+    every value: V {
+      identical(@rise_to(gap, value), rise_to(gap, value))
+        and identical(@fall_from(gap, value), fall_from(gap, value))
+    }
+  }
 }
 
 // The plan could go on to be given this list, or has been given all of it and finished.
@@ -431,7 +450,7 @@ spec fn Plan.has_worst_next(self, whole: Whole<V, G>) -> Bool {
   0 < @added < whole.items.size
     and @added <= whole.gaps.size
     and identical(whole.items[@added].ceiling, @lowest)
-    and identical(@fall_from(whole.gaps[@added - 1], @lowest), @lowest)
+    and identical(@fall_from(whole.gaps[@added - 1], @lowest), some(@lowest))
 }
 
 // The whole list is down to the lowest ceiling by the item before `end`. A take may find that from
@@ -487,8 +506,7 @@ spec fn Plan.is_to_blame(self, problem: PlanProblem) -> Bool {
   History { items, gaps, .. } = @history
   match problem {
     :bad_fall(gap) => gap < gaps.size and gap + 1 < items.size and any value: V {
-      @lowest <= value <= items[gap + 1].ceiling
-        and not plan_rules.lets_hold(value, @fall_from(gaps[gap], value))
+      @lowest <= value <= items[gap + 1].ceiling and @fall_from(gaps[gap], value) is none
     }
     :broken_promise(gap) => gap == @handed_out - 1
     else => false
@@ -524,7 +542,7 @@ spec fn Plan.rises_like(self, count: Int, whole: Whole<V, G>) -> Bool {
     and (every at in 0..count { identical(@window[at].ceiling, items[start + at].ceiling) })
     and every at, gap in @gaps {
       here = start + at
-      rules.is_full_step(
+      plan_rules.is_full_step(
         risen[here],
         risen[here + 1],
         @rise_to(gap, risen[here]),
