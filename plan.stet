@@ -90,14 +90,10 @@ pub fn Plan.add(edit self, item: Item<V>, take gap: G? = none) fails PlanProblem
   var entry = at_ceiling(number, item.ceiling, item.floor)
   if @window.last() is some(before) {
     brought = take gap else fail :missing_gap(number - 1)
-    reach = @rise_to(brought, before.value) else fail :bad_rise(number - 1)
-    if reach < entry.value { entry = entry.held_by(before, reach) }
+    entry = @step_forward(before, brought, entry) catch bad { fail bad.as_plan_problem(number - 1) }
 
-    // No call mends a gap once it's in the plan, so a bad one could fail every take from then on.
-    if @fall_from(brought, @lowest) is none or @fall_from(brought, entry.value) is none {
-      fail :bad_fall(number - 1)
-    }
-
+    // A take may try a fall to the lowest ceiling across any gap.
+    if @fall_from(brought, @lowest) is none { fail :bad_fall(number - 1) }
     @gaps.push(brought)
   }
 

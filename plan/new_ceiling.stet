@@ -24,9 +24,9 @@ fn Plan.ramp_up(self, first: Size, ceiling: V) -> List<Entry<V>> fails LowerProb
     var entry = at_ceiling(start + at, if at == first { ceiling } else { was.ceiling }, was.floor)
     if at > 0 {
       before = ramp.last() else @window[at - 1]
-      reach = @rise_to(@gaps[at - 1], before.value) else fail :bad_rise(start + at - 1)
-      if reach < entry.value { entry = entry.held_by(before, reach) }
-      if @fall_from(@gaps[at - 1], entry.value) is none { fail :bad_fall(start + at - 1) }
+      entry = @step_forward(before, @gaps[at - 1], entry) catch bad {
+        fail bad.as_lower_problem(start + at - 1)
+      }
     }
 
     ramp.push(entry)

@@ -66,3 +66,21 @@ LowerProblem is Shown {
     }
   }
 }
+
+// Which of a gap's limits gave a bad answer. An add and a new ceiling each report it in their own
+// type.
+type BadLimit = rise | fall
+
+fn BadLimit.as_plan_problem(self, gap: Size) -> PlanProblem {
+  match self {
+    :rise => :bad_rise(gap)
+    :fall => :bad_fall(gap)
+  }
+}
+
+fn BadLimit.as_lower_problem(self, gap: Size) -> LowerProblem {
+  match self {
+    :rise => :bad_rise(gap)
+    :fall => :bad_fall(gap)
+  }
+}

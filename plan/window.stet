@@ -1,4 +1,4 @@
-// The items that a running plan holds.
+// The items that a running plan holds, and the step of the forward sweep that makes each of them.
 part of lookahead
 
 // An item's value as far as it's known, and the item that holds it down.
@@ -15,6 +15,16 @@ fn Plan.start(self) -> Size { max(@handed_out - 1, 0) }
 
 // Where the waiting items begin in the window.
 fn Plan.first_waiting(self) -> Size { min(@handed_out, 1) }
+
+// One step of the forward sweep. The entry comes at its ceiling, and is held down to what the one
+// before can rise to. No call mends a gap once it's in the plan, so a fall to that value is tried
+// now, while a bad limit can still be refused.
+fn Plan.step_forward(self, before: Entry<V>, gap: G, entry: Entry<V>) -> Entry<V> fails BadLimit {
+  reach = @rise_to(gap, before.value) else fail :rise
+  risen = if reach < entry.value { entry.held_by(before, reach) } else { entry }
+  if @fall_from(gap, risen.value) is none { fail :fall }
+  risen
+}
 
 fn at_ceiling<V: Plain>(item: Size, ceiling: V, floor: V?) -> Entry<V> {
   Entry { value: ceiling, cause: item, cause_ceiling: ceiling, ceiling, floor }
