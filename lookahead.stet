@@ -7,7 +7,7 @@ pub module
 
 part sweeps, proofs/sweeps_proof
 part plan, plan/answers, plan/problems, plan/limits, plan/window, plan/new_ceiling, plan/take
-part proofs/plan_proof
+part plan_promises, proofs/window_proof, proofs/new_ceiling_proof, proofs/take_proof
 
 must only panic explicitly
 

@@ -28,7 +28,7 @@ pub type Plan<V: Ordered + Plain, G: Owned> {
   open: phases.Open? = none,  // The phase that ends at the last item handed out.
   is_finished: Bool = false,
 
-  // This is only for the claims, whose terms are in proofs/plan_proof.stet. It takes no memory.
+  // This is only for the claims, whose terms are in plan_promises.stet. It takes no memory.
   history: ProofOnly<History<V, G>> = proof_only(History {}),
 }
   where gaps.size == max(window.size - 1, 0),

@@ -1,4 +1,6 @@
-// The words in which a running plan's claims are stated. Like rules.stet, none of this is compiled.
+// The words for all that went into a running plan and came out of it, and for the whole list that
+// it has to match. They know nothing of a plan's fields, and plan_promises.stet applies them to
+// one. Like rules.stet, none of this is compiled.
 import ./lookahead { Answer, Batch, Item, Phase }
 import ./rules { meets_floor }
 
@@ -138,7 +140,8 @@ pub spec fn History.begins(self, items: [Item<V>], gaps: [G]) -> Bool {
     and every at, gap in @gaps { identical(gap, gaps[at]) }
 }
 
-// The same, except that the items that wait may have lower ceilings.
+// The list begins with what has been added, except that the items that wait may have lower
+// ceilings.
 pub spec fn History.begins_above<V: Ordered + Plain, G: Owned>(
   self,
   items: [Item<V>],
@@ -174,8 +177,8 @@ pub spec fn keeps_promise<V: Ordered + Plain, G: Owned>(
   }
 }
 
-// The rest of the promise: it makes no difference which of two equal values is fallen to, such as
-// 0.0 and -0.0. Only the claim that a take leaves nothing settled needs this.
+// The caller also promises that it makes no difference which of two equal values is fallen to,
+// such as 0.0 and -0.0. Only the claim that a take leaves nothing settled needs this.
 pub spec fn treats_equals_alike<V: Ordered + Plain, G: Owned>(
   gaps: [G],
   values: [V],
@@ -198,7 +201,8 @@ pub spec data Whole<V, G> {
   phases: List<Phase>,
 }
 
-// This is rules.is_exact, for limits that are given what each gap brought.
+// This is rules.is_exact, for a plan's limits. They're given what each gap brought, and answer none
+// if they're bad.
 pub spec fn Whole.is_exact<V: Ordered + Plain, G: Owned>(
   self,
   rise_to: pure fn(G, V) -> V? uses nothing,
