@@ -7,10 +7,7 @@ part of lookahead
 // G is what each gap brings, such as its Amounts or a distance.
 pub type Plan<V: Ordered + Plain, G: Owned> {
   lowest: V,
-
-  // These come from plan/limits.stet, and give none in place of a bad answer.
-  rise_to: fn(G, V) -> V?,
-  fall_from: fn(G, V) -> V?,
+  internal readonly limits: Limits<V, G>,
 
   // The last item that was handed out, if any, and those that wait. Each is as high as its own
   // ceiling and those before it allow.
@@ -41,7 +38,7 @@ pub type Plan<V: Ordered + Plain, G: Owned> {
 // Starts a plan for Ints, F64s or F32s, whose gaps each bring two fixed amounts. No item may have a
 // ceiling under `lowest`.
 pub fn start_plan<V: Level>(lowest: V) -> Plan<V, Amounts<V>> fails PlanProblem {
-  empty_plan(lowest, rise_by_amount, fall_by_amount)
+  empty_plan(lowest, Limits { rise_to: rise_by_amount, fall_from: fall_by_amount })
 }
 
 // Starts a plan whose limits depend on the value. The functions are like highest_by's, but are
@@ -52,16 +49,13 @@ pub fn start_plan_by<V: Ordered + Plain, G: Owned>(
   take rise_to: fn(G, V) -> V,
   take fall_from: fn(G, V) -> V,
 ) -> Plan<V, G> fails PlanProblem {
-  empty_plan(lowest, ask(rise_to, _, _), ask(fall_from, _, _))
+  empty_plan(lowest, Limits { rise_to: ask(rise_to, _, _), fall_from: ask(fall_from, _, _) })
 }
 
-fn empty_plan<V: Ordered + Plain, G: Owned>(
-  lowest: V,
-  take rise_to: fn(G, V) -> V?,
-  take fall_from: fn(G, V) -> V?,
-) -> Plan<V, G> fails PlanProblem {
+fn empty_plan<V: Ordered + Plain, G: Owned>(lowest: V, take limits: Limits<V, G>) -> Plan<V, G>
+    fails PlanProblem {
   if lowest != lowest { fail :lowest_not_a_number }
-  Plan { lowest, rise_to, fall_from }
+  Plan { lowest, limits }
 }
 
 // The number of items that have been added, and not yet handed out.
@@ -93,7 +87,7 @@ pub fn Plan.add(edit self, item: Item<V>, take gap: G? = none) fails PlanProblem
     entry = @step_forward(before, brought, entry) catch bad { fail bad.as_plan_problem(number - 1) }
 
     // A take may try a fall to the lowest ceiling across any gap.
-    if @fall_from(brought, @lowest) is none { fail :bad_fall(number - 1) }
+    if @limits.fall_from(brought, @lowest) is none { fail :bad_fall(number - 1) }
     @gaps.push(brought)
   }
 

@@ -6,9 +6,7 @@ part of lookahead
 // --- After any calls ---
 
 // What has been handed out is within its bounds, and no step in it breaks a limit.
-internal spec fn Plan.is_safe(self) -> Bool {
-  @history.is_safe(@rise_to, @fall_from) and @can_stay_safe()
-}
+internal spec fn Plan.is_safe(self) -> Bool { @history.is_safe(@limits) and @can_stay_safe() }
 
 // The plan is safe, and whatever is added later, or lowered in time, what has been handed out is
 // what the whole list gives.
@@ -28,7 +26,7 @@ internal spec fn Plan.has_good_gaps(self) -> Bool {
 
 // The limit on falling gives good answers for the lowest ceiling, and for the value after the gap.
 spec fn Plan.is_good_gap(self, gap: G, after: V) -> Bool {
-  @fall_from(gap, @lowest) is not none and @fall_from(gap, after) is not none
+  @limits.fall_from(gap, @lowest) is not none and @limits.fall_from(gap, after) is not none
 }
 
 // --- The whole list that a plan is compared with ---
@@ -36,9 +34,9 @@ spec fn Plan.is_good_gap(self, gap: G, after: V) -> Bool {
 // The whole list's values come from the plan's limits, and the caller keeps their promise at them.
 spec fn Plan.suits(self, whole: Whole<V, G>) -> Bool {
   (not @is_finished or whole.items.size == @added)
-    and whole.is_exact(@rise_to, @fall_from)
+    and whole.is_exact(@limits)
     and rules.are_phases_of(whole.phases, whole.values, whole.causes)
-    and plan_rules.keeps_promise(@lowest, whole.gaps, whole.values, @fall_from)
+    and plan_rules.keeps_promise(@lowest, whole.gaps, whole.values, @limits)
     and every value in whole.values { @lowest <= value }
 }
 
@@ -94,20 +92,6 @@ internal spec fn Plan.is_new(self) -> Bool {
 
 internal spec fn Plan.has_lowest(self, lowest: V) -> Bool { identical(@lowest, lowest) }
 
-// The plan's limits answer as these do, at every gap and for every value.
-internal spec fn Plan.has_limits(
-  self,
-  rise_to: pure fn(G, V) -> V? uses nothing,
-  fall_from: pure fn(G, V) -> V? uses nothing,
-) -> Bool {
-  every gap: G {
-    every value: V {
-      identical(@rise_to(gap, value), rise_to(gap, value))
-        and identical(@fall_from(gap, value), fall_from(gap, value))
-    }
-  }
-}
-
 // An add would have no reason to refuse a good item that comes without a gap.
 internal spec fn Plan.accepts_first_item(self, lowest: V) -> Bool {
   every item: Item<V> {
@@ -119,9 +103,7 @@ internal spec fn Plan.accepts_first_item(self, lowest: V) -> Bool {
 
 // The two plans have the same lowest ceiling and the same limits.
 internal spec fn Plan.is_set_up_like(self, other: Plan<V, G>) -> Bool {
-  identical(@lowest, other.lowest)
-    and identical(@rise_to, other.rise_to)
-    and identical(@fall_from, other.fall_from)
+  identical(@lowest, other.lowest) and identical(@limits, other.limits)
 }
 
 // --- Adding ---
@@ -133,7 +115,7 @@ spec fn Plan.can_add(self, item: Item<V>, gap: G?) -> Bool {
     and not (item.ceiling < @lowest)
     and if @window.last() is some(before) {
       gap is some(brought)
-        and @rise_to(brought, before.value) is not none
+        and @limits.rise_to(brought, before.value) is not none
         and @is_good_gap(brought, @most_after(before, brought, item))
     }
 }
@@ -148,7 +130,7 @@ spec fn Plan.is_refusal(self, problem: PlanProblem, item: Item<V>, gap: G?) -> B
     :bad_rise(at) => at == @added - 1
       and gap is some(brought)
       and @window.last() is some(before)
-      and @rise_to(brought, before.value) is none
+      and @limits.rise_to(brought, before.value) is none
     :bad_fall(at) => at == @added - 1
       and gap is some(brought)
       and @window.last() is some(before)
@@ -159,7 +141,7 @@ spec fn Plan.is_refusal(self, problem: PlanProblem, item: Item<V>, gap: G?) -> B
 
 // The most that the next item can rise to, under its own ceiling and those before it.
 spec fn Plan.most_after(self, before: Entry<V>, gap: G, item: Item<V>) -> V {
-  if @rise_to(gap, before.value) is some(reach) and reach < item.ceiling {
+  if @limits.rise_to(gap, before.value) is some(reach) and reach < item.ceiling {
     reach
   } else {
     item.ceiling
@@ -189,7 +171,7 @@ spec fn Plan.has_bad_limit(self, problem: LowerProblem) -> Bool {
   History { items, gaps, .. } = @history
   match problem {
     :bad_rise(gap) => gap < gaps.size and gap < items.size and any value: V {
-      @lowest <= value <= items[gap].ceiling and @rise_to(gaps[gap], value) is none
+      @lowest <= value <= items[gap].ceiling and @limits.rise_to(gaps[gap], value) is none
     }
     :bad_fall(gap) => @is_to_blame(:bad_fall(gap))
     else => false
@@ -214,10 +196,10 @@ spec fn Plan.falls_to(self, item: Int, ceiling: V, rival: [V]) -> Bool {
     and rival[item] <= ceiling
     and every gap in @start()..item {
       after = rival[gap + 1]
-      reach = @fall_from(gaps[gap], after)
+      reach = @limits.fall_from(gaps[gap], after)
       plan_rules.is_within(after, rival[gap], reach) and every higher: V {
         if higher == higher and after <= higher <= items[gap + 1].ceiling {
-          not plan_rules.reaches_less(@fall_from(gaps[gap], higher), reach)
+          not plan_rules.reaches_less(@limits.fall_from(gaps[gap], higher), reach)
         }
       }
     }
@@ -240,7 +222,7 @@ spec fn Plan.has_none_settled(self) -> Bool {
   every whole: Whole<V, G> {
     if @could_become(whole)
         and @has_worst_next(whole)
-        and plan_rules.treats_equals_alike(whole.gaps, whole.values, @fall_from) {
+        and plan_rules.treats_equals_alike(whole.gaps, whole.values, @limits) {
       are_caused_later(@handed_out, @added, whole)
     }
   }
@@ -251,7 +233,7 @@ spec fn Plan.has_worst_next(self, whole: Whole<V, G>) -> Bool {
   0 < @added < whole.items.size
     and @added <= whole.gaps.size
     and identical(whole.items[@added].ceiling, @lowest)
-    and identical(@fall_from(whole.gaps[@added - 1], @lowest), some(@lowest))
+    and identical(@limits.fall_from(whole.gaps[@added - 1], @lowest), some(@lowest))
 }
 
 // Each item from `first` up to `end` has a cause that comes after them all.
@@ -269,7 +251,7 @@ spec fn Plan.is_to_blame(self, problem: PlanProblem) -> Bool {
   History { items, gaps, .. } = @history
   match problem {
     :bad_fall(gap) => gap < gaps.size and gap + 1 < items.size and any value: V {
-      @lowest <= value <= items[gap + 1].ceiling and @fall_from(gaps[gap], value) is none
+      @lowest <= value <= items[gap + 1].ceiling and @limits.fall_from(gaps[gap], value) is none
     }
     :broken_promise(gap) => gap == @handed_out - 1
     else => false

@@ -1,7 +1,7 @@
 // The words for all that went into a running plan and came out of it, and for the whole list that
 // it has to match. They know nothing of a plan's fields, and plan_promises.stet applies them to
 // one. Like rules.stet, none of this is compiled.
-import ./lookahead { Answer, Batch, Item, Phase }
+import ./lookahead { Answer, Batch, Item, Limits, Phase }
 import ./rules { meets_floor }
 
 // All that a plan has accepted, and all that it has handed out.
@@ -33,6 +33,20 @@ pub spec fn History.lowering<V: Ordered + Plain, G: Owned>(
 
 pub spec fn History.handing_out(self, batch: Batch<V>) -> History<V, G> {
   History { ..self, answers: @answers + batch.answers, phases: @phases + batch.phases }
+}
+
+// The limits answer as these functions do, at every gap and for every value.
+pub spec fn answer_as<V: Ordered + Plain, G: Owned>(
+  limits: Limits<V, G>,
+  rise_to: pure fn(G, V) -> V? uses nothing,
+  fall_from: pure fn(G, V) -> V? uses nothing,
+) -> Bool {
+  every gap: G {
+    every value: V {
+      identical(limits.rise_to(gap, value), rise_to(gap, value))
+        and identical(limits.fall_from(gap, value), fall_from(gap, value))
+    }
+  }
 }
 
 // A limit's answer is a number, and no less than it was given.
@@ -74,18 +88,14 @@ pub spec fn is_in_bounds<V: Ordered + Plain>(answer: Answer<V>, at: Int, item: I
 
 // The items have been handed out once each and in order, within their bounds, and no step breaks a
 // limit. It makes no difference which call handed out which.
-pub spec fn History.is_safe<V: Ordered + Plain, G: Owned>(
-  self,
-  rise_to: pure fn(G, V) -> V? uses nothing,
-  fall_from: pure fn(G, V) -> V? uses nothing,
-) -> Bool {
+pub spec fn History.is_safe<V: Ordered + Plain, G: Owned>(self, limits: Limits<V, G>) -> Bool {
   @answers.size <= @items.size
     and @gaps.size == max(@items.size - 1, 0)
     and (every at, answer in @answers { is_in_bounds(answer, at, @items[at]) })
     and every gap in 0..@answers.size - 1 {
       (before, after) = (value_of(@answers[gap]), value_of(@answers[gap + 1]))
-      is_within(before, after, rise_to(@gaps[gap], before))
-        and is_within(after, before, fall_from(@gaps[gap], after))
+      is_within(before, after, limits.rise_to(@gaps[gap], before))
+        and is_within(after, before, limits.fall_from(@gaps[gap], after))
     }
 }
 
@@ -166,12 +176,12 @@ pub spec fn keeps_promise<V: Ordered + Plain, G: Owned>(
   lowest: V,
   gaps: [G],
   values: [V],
-  fall_from: pure fn(G, V) -> V? uses nothing,
+  limits: Limits<V, G>,
 ) -> Bool {
   gaps.size == max(values.size - 1, 0) and every at, gap in gaps {
     every lower: V {
       if lower == lower and lowest <= lower <= values[at + 1] {
-        not reaches_less(fall_from(gap, values[at + 1]), fall_from(gap, lower))
+        not reaches_less(limits.fall_from(gap, values[at + 1]), limits.fall_from(gap, lower))
       }
     }
   }
@@ -182,11 +192,13 @@ pub spec fn keeps_promise<V: Ordered + Plain, G: Owned>(
 pub spec fn treats_equals_alike<V: Ordered + Plain, G: Owned>(
   gaps: [G],
   values: [V],
-  fall_from: pure fn(G, V) -> V? uses nothing,
+  limits: Limits<V, G>,
 ) -> Bool {
   gaps.size == max(values.size - 1, 0) and every at, gap in gaps {
     every equal: V {
-      if equal == values[at + 1] { fall_from(gap, equal) == fall_from(gap, values[at + 1]) }
+      if equal == values[at + 1] {
+        limits.fall_from(gap, equal) == limits.fall_from(gap, values[at + 1])
+      }
     }
   }
 }
@@ -203,18 +215,24 @@ pub spec data Whole<V, G> {
 
 // This is rules.is_exact, for a plan's limits. They're given what each gap brought, and answer none
 // if they're bad.
-pub spec fn Whole.is_exact<V: Ordered + Plain, G: Owned>(
-  self,
-  rise_to: pure fn(G, V) -> V? uses nothing,
-  fall_from: pure fn(G, V) -> V? uses nothing,
-) -> Bool {
+pub spec fn Whole.is_exact<V: Ordered + Plain, G: Owned>(self, limits: Limits<V, G>) -> Bool {
   last = @items.size - 1
   rules.are_passed_on(@items, @risen, @values, @causes)
     and @gaps.size == max(last, 0)
     and (last < 0
       or (identical(@risen[0], @items[0].ceiling) and identical(@values[last], @risen[last])))
     and every at, gap in @gaps {
-      is_full_step(@risen[at], @risen[at + 1], rise_to(gap, @risen[at]), @items[at + 1].ceiling)
-        and is_full_step(@values[at + 1], @values[at], fall_from(gap, @values[at + 1]), @risen[at])
+      is_full_step(
+        @risen[at],
+        @risen[at + 1],
+        limits.rise_to(gap, @risen[at]),
+        @items[at + 1].ceiling,
+      )
+        and is_full_step(
+          @values[at + 1],
+          @values[at],
+          limits.fall_from(gap, @values[at + 1]),
+          @risen[at],
+        )
     }
 }

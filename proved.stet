@@ -6,8 +6,8 @@
 part proved_plan
 
 import ./level { Level }
-import ./lookahead { Amounts, Item, Plan, Profile }
-import ./plan_rules { Whole, keeps_promise, lets_hold, treats_equals_alike }
+import ./lookahead { Amounts, Item, Limits, Plan, Profile }
+import ./plan_rules { Whole, answer_as, keeps_promise, lets_hold, treats_equals_alike }
 import ./rules { is_no_higher, is_under_ceilings, meets_floor, obeys_amounts }
 
 pub fn ints_by(

@@ -79,7 +79,9 @@ fn compare<V: Level>(
   }
 
   // A limit is bad just if its amount is negative or NaN.
-  claim if succeeds { result.plan.has_limits(rise_by_amount, fall_by_amount) }
+  claim if succeeds {
+    answer_as(result.plan.limits, rise_by_amount, fall_by_amount)
+  }
 
   var plan = new_plan(lowest)
   accepted = make_calls(edit plan, calls)
@@ -96,7 +98,7 @@ fn compare<V: Level>(
     if at < items.size - 1 { identical(gap.fall, fall_amount(gaps, at)) and gap.fall >= 0 }
   }
 
-  proof amounts_keep_promise(lowest, gaps, profile.values)
+  proof amounts_keep_promise(lowest, gaps, profile.values, plan.limits)
   prove every risen: List<V> {
     if plan.could_be_given(items, gaps)
         and rules.is_exact(
@@ -119,7 +121,8 @@ fn compare<V: Level>(
       phases: profile.phases,
     }
 
-    stays_above(whole, lowest, rise_by_amount, fall_by_amount)
+    prove whole.is_exact(plan.limits)
+    stays_above(whole, lowest, plan.limits)
     prove plan.could_become(whole)
   }
 
@@ -135,7 +138,7 @@ fn fall_amount<V: Level>(gaps: [Amounts<V>], gap: Size) -> V {
 }
 
 // What the caller's functions answer at one gap, for each value that they're asked about.
-pub data Tables<K: Key, V> { rise_to: Map<K, V>, fall_from: Map<K, V> }
+pub data Tables<V> { rise_to: Map<(Int, u64), V>, fall_from: Map<(Int, u64), V> }
 
 trait Keyed: Ordered + Plain { key(self) -> (Int, u64) uses nothing }
 
@@ -159,17 +162,15 @@ Pair is Keyed {
   fn key(self) -> (Int, u64) { (@whole, @part.bits()) }
 }
 
-pub type Limits<V> = Tables<(Int, u64), V>
-
-fn rise_by_table<V: Keyed>(limits: Limits<V>, before: V) -> V {
-  limits.rise_to.get(before.key()) else before
+fn rise_by_table<V: Keyed>(gap: Tables<V>, before: V) -> V {
+  gap.rise_to.get(before.key()) else before
 }
 
-fn fall_by_table<V: Keyed>(limits: Limits<V>, after: V) -> V {
-  limits.fall_from.get(after.key()) else after
+fn fall_by_table<V: Keyed>(gap: Tables<V>, after: V) -> V {
+  gap.fall_from.get(after.key()) else after
 }
 
-fn new_plan_by<V: Keyed>(lowest: V) -> Plan<V, Limits<V>> {
+fn new_plan_by<V: Keyed>(lowest: V) -> Plan<V, Tables<V>> {
   claim fails == (lowest != lowest)
   claim if succeeds {
     result.is_new() and result.waiting() == 0 and result.has_lowest(lowest)
@@ -182,10 +183,10 @@ fn new_plan_by<V: Keyed>(lowest: V) -> Plan<V, Limits<V>> {
 
 fn compare_by<V: Keyed>(
   lowest: V,
-  calls: [Call<V, Limits<V>>],
+  calls: [Call<V, Tables<V>>],
   items: [Item<V>],
-  gaps: [Limits<V>],
-) -> Trial<V, Limits<V>> {
+  gaps: [Tables<V>],
+) -> Trial<V, Tables<V>> {
   claim never panics
   claim terminates
   claim fails == (lowest != lowest)
@@ -195,14 +196,14 @@ fn compare_by<V: Keyed>(
   claim if succeeds
       and result.profile is some(profile)
       and result.plan.could_be_given(items, gaps) {
-    if keeps_promise(lowest, gaps, profile.values, good_fall_by_table) {
+    if keeps_promise(lowest, gaps, profile.values, result.plan.limits) {
       result.plan.agrees(items, profile)
     }
   }
 
   // A limit is bad just if the caller's function gives NaN, or less than it was given.
   claim if succeeds {
-    result.plan.has_limits(good_rise_by_table, good_fall_by_table)
+    answer_as(result.plan.limits, good_rise_by_table, good_fall_by_table)
   }
 
   var plan = new_plan_by(lowest)
@@ -218,7 +219,7 @@ fn compare_by<V: Keyed>(
 
   prove every risen: List<V> {
     if plan.could_be_given(items, gaps)
-        and keeps_promise(lowest, gaps, profile.values, good_fall_by_table)
+        and keeps_promise(lowest, gaps, profile.values, plan.limits)
         and rules.is_exact(
           bare,
           risen,
@@ -239,18 +240,19 @@ fn compare_by<V: Keyed>(
       phases: profile.phases,
     }
 
-    stays_above(whole, lowest, good_rise_by_table, good_fall_by_table)
+    prove whole.is_exact(plan.limits)
+    stays_above(whole, lowest, plan.limits)
     prove plan.could_become(whole)
   }
 
   Trial { plan, accepted, profile }
 }
 
-fn rise_at<V: Keyed>(gaps: [Limits<V>], gap: Size, before: V) -> V {
+fn rise_at<V: Keyed>(gaps: [Tables<V>], gap: Size, before: V) -> V {
   if gap < gaps.size { rise_by_table(gaps[gap], before) } else { before }
 }
 
-fn fall_at<V: Keyed>(gaps: [Limits<V>], gap: Size, after: V) -> V {
+fn fall_at<V: Keyed>(gaps: [Tables<V>], gap: Size, after: V) -> V {
   if gap < gaps.size { fall_by_table(gaps[gap], after) } else { after }
 }
 
@@ -268,19 +270,19 @@ pub fn live_narrow_floats(it: Case<F32, Amounts<F32>>) {
   _ = compare(it.lowest, it.calls, it.items, it.gaps)
 }
 
-pub fn live_ints_by(it: Case<Int, Limits<Int>>) {
+pub fn live_ints_by(it: Case<Int, Tables<Int>>) {
   _ = compare_by(it.lowest, it.calls, it.items, it.gaps)
 }
 
-pub fn live_floats_by(it: Case<F64, Limits<F64>>) {
+pub fn live_floats_by(it: Case<F64, Tables<F64>>) {
   _ = compare_by(it.lowest, it.calls, it.items, it.gaps)
 }
 
-pub fn live_narrow_floats_by(it: Case<F32, Limits<F32>>) {
+pub fn live_narrow_floats_by(it: Case<F32, Tables<F32>>) {
   _ = compare_by(it.lowest, it.calls, it.items, it.gaps)
 }
 
-pub fn live_pairs_by(it: Case<Pair, Limits<Pair>>) {
+pub fn live_pairs_by(it: Case<Pair, Tables<Pair>>) {
   _ = compare_by(it.lowest, it.calls, it.items, it.gaps)
 }
 
@@ -292,20 +294,25 @@ spec fn fall_by_amount<V: Level>(gap: Amounts<V>, after: V) -> V? {
   if gap.fall >= 0 { some(after.plus(gap.fall)) } else { none }
 }
 
-spec fn good_rise_by_table<V: Keyed>(limits: Limits<V>, before: V) -> V? {
-  reach = rise_by_table(limits, before)
+spec fn good_rise_by_table<V: Keyed>(gap: Tables<V>, before: V) -> V? {
+  reach = rise_by_table(gap, before)
   if lets_hold(before, reach) { some(reach) } else { none }
 }
 
-spec fn good_fall_by_table<V: Keyed>(limits: Limits<V>, after: V) -> V? {
-  reach = fall_by_table(limits, after)
+spec fn good_fall_by_table<V: Keyed>(gap: Tables<V>, after: V) -> V? {
+  reach = fall_by_table(gap, after)
   if lets_hold(after, reach) { some(reach) } else { none }
 }
 
-proof fn amounts_keep_promise<V: Level>(lowest: V, gaps: [Amounts<V>], values: [V]) {
+proof fn amounts_keep_promise<V: Level>(
+  lowest: V,
+  gaps: [Amounts<V>],
+  values: [V],
+  limits: Limits<V, Amounts<V>>,
+) {
+  require answer_as(limits, rise_by_amount, fall_by_amount)
   claim if gaps.size == max(values.size - 1, 0) and every gap in gaps { gap.fall >= 0 } {
-    keeps_promise(lowest, gaps, values, fall_by_amount)
-      and treats_equals_alike(gaps, values, fall_by_amount)
+    keeps_promise(lowest, gaps, values, limits) and treats_equals_alike(gaps, values, limits)
   }
 }
 
@@ -313,10 +320,9 @@ proof fn amounts_keep_promise<V: Level>(lowest: V, gaps: [Amounts<V>], values: [
 proof fn stays_above<V: Ordered + Plain, G: Owned>(
   whole: Whole<V, G>,
   lowest: V,
-  rise_to: pure fn(G, V) -> V? uses nothing,
-  fall_from: pure fn(G, V) -> V? uses nothing,
+  limits: Limits<V, G>,
 ) {
-  require whole.is_exact(rise_to, fall_from), every item in whole.items { lowest <= item.ceiling }
+  require whole.is_exact(limits), every item in whole.items { lowest <= item.ceiling }
   claim every value in whole.values { lowest <= value }
 
   prove every at in 0..whole.items.size { lowest <= whole.risen[at] }

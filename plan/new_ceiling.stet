@@ -106,7 +106,7 @@ fn Plan.can_fall_to(self, last: Size, ceiling: V) -> Bool fails LowerProblem {
 
     // The ramp down to the new ceiling starts here, so it asks nothing of the items before.
     if @window[at + 1].value <= most { return true }
-    most = @fall_from(@gaps[at], most) else fail :bad_fall(@start() + at)
+    most = @limits.fall_from(@gaps[at], most) else fail :bad_fall(@start() + at)
   }
 
   @window[0].value <= most

@@ -172,7 +172,7 @@ fn Plan.fall_across(self, at: Size, after: V) -> V fails PlanProblem {
     if @is_safe() and @lowest <= after <= @window[at + 1].value { @is_to_blame(problem) }
   }
 
-  @fall_from(@gaps[at], after) else fail :bad_fall(@start() + at)
+  @limits.fall_from(@gaps[at], after) else fail :bad_fall(@start() + at)
 }
 
 // Carries the open phase along the window's first items, once they're swept back, and returns the

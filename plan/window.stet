@@ -20,9 +20,9 @@ fn Plan.first_waiting(self) -> Size { min(@handed_out, 1) }
 // before can rise to. No call mends a gap once it's in the plan, so a fall to that value is tried
 // now, while a bad limit can still be refused.
 fn Plan.step_forward(self, before: Entry<V>, gap: G, entry: Entry<V>) -> Entry<V> fails BadLimit {
-  reach = @rise_to(gap, before.value) else fail :rise
+  reach = @limits.rise_to(gap, before.value) else fail :rise
   risen = if reach < entry.value { entry.held_by(before, reach) } else { entry }
-  if @fall_from(gap, risen.value) is none { fail :fall }
+  if @limits.fall_from(gap, risen.value) is none { fail :fall }
   risen
 }
 

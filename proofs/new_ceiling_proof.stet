@@ -15,7 +15,7 @@ spec fn Plan.is_ramp_up(self, first: Size, ceiling: V, ramp: [Entry<V>]) -> Bool
     at = first + i
     identical(entry.ceiling, if i == 0 { ceiling } else { @window[at].ceiling })
       and identical(entry.floor, @window[at].floor)
-      and (if at > 0 { @fall_from(@gaps[at - 1], entry.value) is not none })
+      and (if at > 0 { @limits.fall_from(@gaps[at - 1], entry.value) is not none })
       and if @is_new_ceiling(first, ceiling) {
         entry.value == entry.value
           and @lowest <= entry.value

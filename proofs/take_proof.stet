@@ -13,7 +13,7 @@ spec fn Plan.is_part_of(self, whole: Whole<V, G>) -> Bool {
 spec fn Plan.is_lowest_by(self, end: Int, whole: Whole<V, G>) -> Bool {
   0 < end <= whole.values.size
     and whole.values[end - 1] <= @lowest
-    and plan_rules.treats_equals_alike(whole.gaps, whole.values, @fall_from)
+    and plan_rules.treats_equals_alike(whole.gaps, whole.values, @limits)
 }
 
 // If a whole list were down to the lowest ceiling by the last item added, each of the window's
@@ -62,7 +62,7 @@ spec fn Plan.is_swept_back_from(self, first: Int, entries: [Entry<V>]) -> Bool {
   entries.size <= @window.size and every at, entry in entries {
     if first <= at < entries.size - 1 {
       next = entries[at + 1]
-      @fall_from(@gaps[at], next.value) is some(reach)
+      @limits.fall_from(@gaps[at], next.value) is some(reach)
         and (if @is_safe() { plan_rules.lets_hold(next.value, reach) })
         and if reach < @window[at].value {
           Entry { ceiling, floor, .. } = @window[at]

@@ -23,7 +23,7 @@ spec fn Plan.can_stay_safe(self) -> Bool {
     })
     and every at, gap in @gaps {
       identical(gap, gaps[start + at])
-        and @rise_to(gap, @window[at].value) is some(reach)
+        and @limits.rise_to(gap, @window[at].value) is some(reach)
         and @window[at + 1].value <= reach
     }
 }
@@ -33,8 +33,8 @@ spec fn Plan.has_only_good_answers(self) -> Bool {
   every gap: G {
     every value: V {
       if value == value {
-        (if @rise_to(gap, value) is some(reach) { plan_rules.lets_hold(value, reach) })
-          and if @fall_from(gap, value) is some(reach) { plan_rules.lets_hold(value, reach) }
+        (if @limits.rise_to(gap, value) is some(reach) { plan_rules.lets_hold(value, reach) })
+          and if @limits.fall_from(gap, value) is some(reach) { plan_rules.lets_hold(value, reach) }
       }
     }
   }
@@ -64,7 +64,7 @@ spec fn Plan.is_risen_from(self, before: Entry<V>, at: Int, entry: Entry<V>) -> 
     and identical(entry.cause_ceiling, entry.ceiling)
   if at == 0 { return @handed_out > 0 or is_at_ceiling }
 
-  @rise_to(@gaps[at - 1], before.value) is some(reach)
+  @limits.rise_to(@gaps[at - 1], before.value) is some(reach)
     and plan_rules.lets_hold(before.value, reach)
     and if reach < entry.ceiling {
       identical(entry.value, reach)
@@ -131,8 +131,7 @@ spec fn is_open_at<V: Ordered + Plain, G: Owned>(
 }
 
 // The whole list's forward sweep crosses the same gaps as the window's, under the same first
-// `count` ceilings. Lemmas ask for just this, and not for is_right, since they're proved even in a
-// program that starts no plan. There a proof can't follow a stored function that's passed on.
+// `count` ceilings.
 spec fn Plan.rises_like(self, count: Int, whole: Whole<V, G>) -> Bool {
   Whole { items, risen, values, causes, .. } = whole
   start = @start()
@@ -146,7 +145,7 @@ spec fn Plan.rises_like(self, count: Int, whole: Whole<V, G>) -> Bool {
       plan_rules.is_full_step(
         risen[here],
         risen[here + 1],
-        @rise_to(gap, risen[here]),
+        @limits.rise_to(gap, risen[here]),
         items[here + 1].ceiling,
       ) and if values[here] < risen[here] { values[here + 1] <= values[here] }
     }
