@@ -153,27 +153,8 @@ pub fn Plan.take_settled(edit self) -> Batch<V> fails PlanProblem {
   }
 
   count = @count_settled()
-
-  // A list that needs no ceiling lowered follows all of the window.
-  prove every whole: Whole<V, G> {
-    if @is_right() and @could_become(whole) { @is_part_of(whole) }
-  } by {
-    follows_while_shared(self, @window.size, whole)
-  }
-
-  // A lower ceiling that's in time for the items going out is in time for those that went before.
-  prove every whole: Whole<V, G> {
-    if @is_right() and @could_lower_to(whole) and @shares(count, whole) {
-      @follows(count, whole)
-        and if count > 0 and not @needs_lowering(@start() + count - 1, whole) {
-          @is_anchored(count, whole) and @follows_phases(whole)
-        }
-    }
-  } by {
-    follows_while_shared(self, count, whole)
-    cause_is_passed_back(whole, @start(), @start() + count - 1)
-  }
-
+  proof window_is_part_of_whole(self)
+  proof settled_items_are_anchored(self, count)
   batch = @hand_out(count)
   @checked = @added
   batch
@@ -195,17 +176,10 @@ pub fn Plan.finish(edit self) -> Batch<V> fails PlanProblem {
     every whole: Whole<V, G> { not (@could_become(whole) and whole.items.size == @added) }
   }
 
-  prove every whole: Whole<V, G> {
-    if @is_right() and @could_become(whole) and whole.items.size == @added {
-      @is_anchored(@window.size, whole) and @follows_phases(whole)
-    }
-  } by {
-    prove @could_lower_to(whole) and @is_in_time(whole)
-    follows_while_shared(self, @window.size, whole)
-  }
-
+  proof last_item_is_anchored(self)
   spec history = @history
   var batch = @hand_out(@window.size)
+  proof open_phase_is_last(self)
   if @open.take() is some(open) { batch.phases.push(open.phase) }
   @is_finished = true
   @history = proof_only(history.handing_out(batch))

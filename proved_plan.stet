@@ -124,6 +124,7 @@ fn compare<V: Level>(
     prove whole.is_exact(plan.limits)
     stays_above(whole, lowest, plan.limits)
     prove plan.could_become(whole)
+    lookahead.right_plan_agrees(plan, whole, profile)
   }
 
   Trial { plan, accepted, profile }
@@ -243,6 +244,7 @@ fn compare_by<V: Keyed>(
     prove whole.is_exact(plan.limits)
     stays_above(whole, lowest, plan.limits)
     prove plan.could_become(whole)
+    lookahead.right_plan_agrees(plan, whole, profile)
   }
 
   Trial { plan, accepted, profile }

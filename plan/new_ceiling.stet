@@ -51,58 +51,16 @@ fn Plan.can_fall_to(self, last: Size, ceiling: V) -> Bool fails LowerProblem {
     if @is_new_ceiling(last, ceiling) { @has_bad_limit(problem) }
   }
 
-  claim if succeeds
-      and result
-      and @handed_out > 0
-      and @has_risen()
-      and @is_new_ceiling(last, ceiling) {
-    every whole: Whole<V, G> {
-      if @lowers_no_further(last, ceiling, whole) and @follows(1, whole) {
-        whole.causes[@start()] != @start() + last
-      }
-    }
+  claim if succeeds and result and @is_new_ceiling(last, ceiling) {
+    @spares_last_handed_out(last, ceiling)
   }
 
   if @handed_out == 0 { return true }
   var most = ceiling
   for at in reverse 0..last {
-    invariant if at == last { identical(most, ceiling) }
-    invariant if @is_new_ceiling(last, ceiling) { most == most and @lowest <= most }
+    invariant if @is_new_ceiling(last, ceiling) { @is_on_way_down(at, most, last, ceiling) }
 
-    // No way down to the new ceiling has the item `at` above `most`.
-    invariant every rival: List<V> {
-      if @is_new_ceiling(last, ceiling) and @falls_to(@start() + last, ceiling, rival) {
-        rival[@start() + at] <= most
-      }
-    }
-
-    // Given the promise, the new ceiling doesn't take the item `at` under `most`.
-    invariant every whole: Whole<V, G> {
-      if @is_new_ceiling(last, ceiling)
-          and @lowers_no_further(last, ceiling, whole)
-          and whole.causes[@start() + at] == @start() + last {
-        most <= whole.values[@start() + at]
-      }
-    }
-
-    prove every whole: Whole<V, G> {
-      if @is_new_ceiling(last, ceiling)
-          and @has_risen()
-          and @lowers_no_further(last, ceiling, whole)
-          and @follows(1, whole)
-          and whole.causes[@start()] == @start() + last {
-        most < @window[at + 1].value
-      }
-    } by {
-      cause_is_passed_back(whole, @start(), @start() + at + 1)
-      prove @rises_like(0, whole)
-      prove every i, entry in @window { whole.items[@start() + i].ceiling <= entry.ceiling }
-      ramp_is_under_window(self, at, whole)
-      prove most <= whole.values[@start() + at + 1]
-      prove most < @window[at].value
-      prove most < @window[at + 1].ceiling
-      prove @is_risen_from(@window[at], at + 1, @window[at + 1])
-    }
+    proof way_down_is_under_window(self, at, most, last, ceiling)
 
     // The ramp down to the new ceiling starts here, so it asks nothing of the items before.
     if @window[at + 1].value <= most { return true }

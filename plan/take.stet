@@ -6,14 +6,7 @@ part of lookahead
 // stops at the first that it doesn't. Nothing can get past that item to those before it.
 fn Plan.count_settled(self) -> Size fails PlanProblem {
   claim if succeeds { result <= @window.size }
-  claim if succeeds and result > 0 and @is_safe() {
-    every whole: Whole<V, G> {
-      if @could_lower_to(whole) and @follows(result, whole) {
-        is_anchor(whole, @start() + result - 1) or @needs_lowering(@start() + result - 1, whole)
-      }
-    }
-  }
-
+  claim if succeeds and result > 0 and @is_safe() { @is_out_of_later_reach(result) }
   claim if succeeds and @has_checked_unsettled() {
     @could_all_change(max(result, @first_waiting()))
   }
@@ -24,47 +17,15 @@ fn Plan.count_settled(self) -> Size fails PlanProblem {
 
   var worst = @lowest
   for at in reverse @first_waiting()..@window.size {
-    invariant if at == @window.size { identical(worst, @lowest) }
-    invariant if @is_safe() { worst == worst and @lowest <= worst }
-    invariant if @is_safe() and at < @window.size { worst < @window[at].value }
-
-    // Given the promise, only lowering a ceiling can make a later item take the item `at` under
-    // `worst`.
-    invariant every whole: Whole<V, G> {
-      if @is_safe() and @could_lower_to(whole) and at < @window.size {
-        whole.causes[@start() + at] < @start() + at
-          or @needs_lowering(@start() + at, whole)
-          or worst <= whole.values[@start() + at]
-      }
-    }
-
-    // And the worst that can come takes it just there.
+    invariant if @is_safe() { @is_worst_at(at, worst) }
     invariant @could_all_change(at)
-    invariant every whole: Whole<V, G> {
-      if @is_part_of(whole) and @is_lowest_by(@added, whole) and at < @window.size {
-        worst == whole.values[@start() + at]
-      }
-    }
 
     if at < @gaps.size { worst = @fall_across(at, worst) }
     if @window[at].value <= worst { return at + 1 }
 
     // The last take started here from the same worst value, and left no settled item waiting.
     if @start() + at + 1 == @checked and worst <= @lowest {
-      prove every whole: Whole<V, G> {
-        if @has_checked_unsettled() and @is_part_of(whole) and @is_lowest_by(@added, whole) {
-          are_caused_later(@handed_out, @added, whole)
-        }
-      } by {
-        prove worst == whole.values[@start() + at]
-        prove @is_lowest_by(@checked, whole)
-        prove every earlier in @handed_out..@start() + at {
-          whole.causes[earlier] == whole.causes[@start() + at]
-        } by {
-          cause_is_passed_back(whole, earlier, @start() + at)
-        }
-      }
-
+      proof checked_items_still_wait(self, at, worst)
       return 0
     }
   }

@@ -39,6 +39,67 @@ spec fn Plan.lowers_no_further(self, at: Size, ceiling: V, whole: Whole<V, G>) -
     and ceiling <= whole.items[@start() + at].ceiling
 }
 
+// This ceiling for the window's item `last` wouldn't become the cause of the last item handed out.
+spec fn Plan.spares_last_handed_out(self, last: Size, ceiling: V) -> Bool {
+  if @handed_out > 0 and @has_risen() {
+    every whole: Whole<V, G> {
+      if @lowers_no_further(last, ceiling, whole) and @follows(1, whole) {
+        whole.causes[@start()] != @start() + last
+      }
+    }
+  }
+}
+
+// `most` is the most that the window's item `at` can have, and still fall to this ceiling by its
+// item `last`. No way down has it higher, and given the promise, the ceiling takes it no lower.
+spec fn Plan.is_on_way_down(self, at: Int, most: V, last: Size, ceiling: V) -> Bool {
+  here = @start() + at
+  0 <= at <= last < @window.size
+    and (if at == last { identical(most, ceiling) })
+    and most == most
+    and @lowest <= most
+    and (every rival: List<V> {
+      if @falls_to(@start() + last, ceiling, rival) { rival[here] <= most }
+    })
+    and every whole: Whole<V, G> {
+      if @lowers_no_further(last, ceiling, whole) and whole.causes[here] == @start() + last {
+        most <= whole.values[here]
+      }
+    }
+}
+
+// If a new ceiling would pull down the last item handed out, its way down is under the window all
+// along. So the look back can stop at the first item that it isn't under.
+proof fn way_down_is_under_window<V: Ordered + Plain, G: Owned>(
+  plan: Plan<V, G>,
+  at: Int,
+  most: V,
+  last: Size,
+  ceiling: V,
+) {
+  require 0 <= at < last < plan.window.size
+  require if plan.is_new_ceiling(last, ceiling) { plan.is_on_way_down(at + 1, most, last, ceiling) }
+  claim every whole: Whole<V, G> {
+    if plan.is_new_ceiling(last, ceiling)
+        and plan.has_risen()
+        and plan.lowers_no_further(last, ceiling, whole)
+        and plan.follows(1, whole)
+        and whole.causes[plan.start()] == plan.start() + last {
+      most < plan.window[at + 1].value
+    }
+  } by {
+    start = plan.start()
+    cause_is_passed_back(whole, start, start + at + 1)
+    prove plan.rises_like(0, whole)
+    prove every i, entry in plan.window { whole.items[start + i].ceiling <= entry.ceiling }
+    ramp_is_under_window(plan, at, whole)
+    prove most <= whole.values[start + at + 1]
+    prove most < plan.window[at].value
+    prove most < plan.window[at + 1].ceiling
+    prove plan.is_risen_from(plan.window[at], at + 1, plan.window[at + 1])
+  }
+}
+
 // A later item that pulls down the window's first one also pulls down each on the way to it. That's
 // so even if the whole list's forward sweep differs from the window's, under its lower ceilings.
 proof fn ramp_is_under_window<V: Ordered + Plain, G: Owned>(

@@ -16,6 +16,44 @@ spec fn Plan.is_lowest_by(self, end: Int, whole: Whole<V, G>) -> Bool {
     and plan_rules.treats_equals_alike(whole.gaps, whole.values, @limits)
 }
 
+// Only a new ceiling could pull down the last of the window's first `count` items.
+spec fn Plan.is_out_of_later_reach(self, count: Size) -> Bool {
+  every whole: Whole<V, G> {
+    if @could_lower_to(whole) and @follows(count, whole) {
+      is_anchor(whole, @start() + count - 1) or @needs_lowering(@start() + count - 1, whole)
+    }
+  }
+}
+
+// `worst` is the least that later items can pull the window's item `at` down to, and it's under
+// that item's value. Just past the window, it's the lowest ceiling.
+spec fn Plan.is_worst_at(self, at: Int, worst: V) -> Bool {
+  if not (0 <= at < @window.size) { return identical(worst, @lowest) }
+  worst == worst
+    and @lowest <= worst < @window[at].value
+    and @is_no_worse_than(at, worst)
+    and @comes_down_to(at, worst)
+}
+
+// Given the promise, only a new ceiling can let a later item take the window's item `at` under
+// `worst`.
+spec fn Plan.is_no_worse_than(self, at: Int, worst: V) -> Bool {
+  here = @start() + at
+  0 <= at < @window.size and every whole: Whole<V, G> {
+    if @could_lower_to(whole) {
+      whole.causes[here] < here or @needs_lowering(here, whole) or worst <= whole.values[here]
+    }
+  }
+}
+
+// A whole list that's down to the lowest ceiling by the last item added has `worst` at the window's
+// item `at`.
+spec fn Plan.comes_down_to(self, at: Int, worst: V) -> Bool {
+  0 <= at < @window.size and every whole: Whole<V, G> {
+    if @is_part_of(whole) and @is_lowest_by(@added, whole) { worst == whole.values[@start() + at] }
+  }
+}
+
 // If a whole list were down to the lowest ceiling by the last item added, each of the window's
 // items from `first` on would have a cause that's yet to come.
 spec fn Plan.could_all_change(self, first: Size) -> Bool {
@@ -32,6 +70,33 @@ spec fn Plan.has_checked_unsettled(self) -> Bool {
   @checked <= @added and every whole: Whole<V, G> {
     if @could_become(whole) and @is_lowest_by(@checked, whole) {
       are_caused_later(@handed_out, @checked, whole)
+    }
+  }
+}
+
+// If the worst value is still the lowest ceiling at the last item that was checked, none of the
+// checked items has settled since.
+proof fn checked_items_still_wait<V: Ordered + Plain, G: Owned>(
+  plan: Plan<V, G>,
+  at: Int,
+  worst: V,
+) {
+  require plan.first_waiting() <= at < plan.window.size, plan.start() + at + 1 == plan.checked
+  require worst <= plan.lowest, plan.could_all_change(at), plan.comes_down_to(at, worst)
+  claim every whole: Whole<V, G> {
+    if plan.has_checked_unsettled()
+        and plan.is_part_of(whole)
+        and plan.is_lowest_by(plan.added, whole) {
+      are_caused_later(plan.handed_out, plan.added, whole)
+    }
+  } by {
+    here = plan.start() + at
+    prove worst == whole.values[here]
+    prove plan.is_lowest_by(plan.checked, whole)
+    prove every earlier in plan.handed_out..here {
+      whole.causes[earlier] == whole.causes[here]
+    } by {
+      cause_is_passed_back(whole, earlier, here)
     }
   }
 }
@@ -114,6 +179,44 @@ spec fn Plan.has_closed(self, closed: [Phase], at: Int, whole: Whole<V, G>) -> B
     }
 }
 
+// A list that needs no ceiling lowered follows all of the window.
+proof fn window_is_part_of_whole<V: Ordered + Plain, G: Owned>(plan: Plan<V, G>) {
+  claim every whole: Whole<V, G> {
+    if plan.is_right() and plan.could_become(whole) { plan.is_part_of(whole) }
+  } by {
+    follows_while_shared(plan, plan.window.size, whole)
+  }
+}
+
+// A new ceiling that's in time for the items going out is in time for those that went before.
+proof fn settled_items_are_anchored<V: Ordered + Plain, G: Owned>(plan: Plan<V, G>, count: Size) {
+  require count <= plan.window.size
+  require if count > 0 and plan.is_safe() { plan.is_out_of_later_reach(count) }
+  claim every whole: Whole<V, G> {
+    if plan.is_right() and plan.could_lower_to(whole) and plan.shares(count, whole) {
+      plan.follows(count, whole)
+        and if count > 0 and not plan.needs_lowering(plan.start() + count - 1, whole) {
+          plan.is_anchored(count, whole) and plan.follows_phases(whole)
+        }
+    }
+  } by {
+    follows_while_shared(plan, count, whole)
+    cause_is_passed_back(whole, plan.start(), plan.start() + count - 1)
+  }
+}
+
+// If the list ends with the window, nothing pulls its last item down.
+proof fn last_item_is_anchored<V: Ordered + Plain, G: Owned>(plan: Plan<V, G>) {
+  claim every whole: Whole<V, G> {
+    if plan.is_right() and plan.could_become(whole) and whole.items.size == plan.added {
+      plan.is_anchored(plan.window.size, whole) and plan.follows_phases(whole)
+    }
+  } by {
+    prove plan.could_lower_to(whole) and plan.is_in_time(whole)
+    follows_while_shared(plan, plan.window.size, whole)
+  }
+}
+
 // The forward sweeps agree for as long as the items do.
 proof fn follows_while_shared<V: Ordered + Plain, G: Owned>(
   plan: Plan<V, G>,
@@ -125,4 +228,16 @@ proof fn follows_while_shared<V: Ordered + Plain, G: Owned>(
   claim plan.follows(count, whole)
 
   if count > plan.first_waiting() { follows_while_shared(plan, count - 1, whole) }
+}
+
+// Once every item has been handed out, the open phase is the whole list's last.
+proof fn open_phase_is_last<V: Ordered + Plain, G: Owned>(plan: Plan<V, G>) {
+  require plan.handed_out == plan.added
+  claim every whole: Whole<V, G> {
+    if plan.could_lower_to(whole)
+        and whole.items.size == plan.added
+        and plan.follows_phases(whole) {
+      whole.phases == plan.history.phases + if plan.open is some(open) { [open.phase] } else { [] }
+    }
+  }
 }

@@ -165,3 +165,18 @@ proof fn cause_is_passed_back<V: Ordered + Plain, G: Owned>(
 
   if 0 <= first < at { cause_is_passed_back(whole, first, at - 1) }
 }
+
+// A list that needs no ceiling lowered is in time, so a right plan has handed out the start of it.
+internal proof fn right_plan_agrees<V: Ordered + Plain, G: Owned>(
+  plan: Plan<V, G>,
+  whole: Whole<V, G>,
+  profile: Profile<V>,
+) {
+  require plan.is_right(), plan.could_become(whole)
+  require identical(whole.values, profile.values),
+    whole.causes == profile.causes,
+    whole.phases == profile.phases
+  claim plan.agrees(whole.items, profile)
+
+  prove plan.could_lower_to(whole) and plan.is_in_time(whole)
+}
