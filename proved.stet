@@ -10,65 +10,62 @@ import ./lookahead { Amounts, Item, Limits, Plan, Profile }
 import ./plan_rules { Whole, answer_as, keeps_promise, lets_hold, treats_equals_alike }
 import ./rules { is_no_higher, is_under_ceilings, meets_floor, obeys_amounts }
 
-pub fn ints_by(
-  items: [Item<Int>],
-  rise_to: Map<(Int, Int), Int>,
-  fall_from: Map<(Int, Int), Int>,
-) -> Profile<Int> {
-  claim never panics
-  claim terminates
+// What the caller's functions answer at one gap, for each value that they're asked about.
+pub data Tables<V> { rise_to: Map<(Int, u64), V>, fall_from: Map<(Int, u64), V> }
 
-  lookahead.highest_by(
-    items,
-    (gap, value) => rise_to.get((gap, value)) else value,
-    (gap, value) => fall_from.get((gap, value)) else value,
-  )
+// A table finds a value by its bits, so that it can answer differently for 0.0 and -0.0.
+trait Keyed: Ordered + Plain { key(self) -> (Int, u64) uses nothing }
+
+Int is Keyed {
+  fn key(self) -> (Int, u64) { (self, 0) }
 }
 
-pub fn floats_by(
-  items: [Item<F64>],
-  rise_to: Map<(Int, u64), F64>,
-  fall_from: Map<(Int, u64), F64>,
-) -> Profile<F64> {
-  claim never panics
-  claim terminates
-
-  lookahead.highest_by(
-    items,
-    (gap, value) => rise_to.get((gap, value.bits())) else value,
-    (gap, value) => fall_from.get((gap, value.bits())) else value,
-  )
+F64 is Keyed {
+  fn key(self) -> (Int, u64) { (0, @bits()) }
 }
 
-pub fn narrow_floats_by(
-  items: [Item<F32>],
-  rise_to: Map<(Int, u32), F32>,
-  fall_from: Map<(Int, u32), F32>,
-) -> Profile<F32> {
-  claim never panics
-  claim terminates
-
-  lookahead.highest_by(
-    items,
-    (gap, value) => rise_to.get((gap, value.bits())) else value,
-    (gap, value) => fall_from.get((gap, value.bits())) else value,
-  )
+F32 is Keyed {
+  fn key(self) -> (Int, u64) { (0, @bits()) }
 }
 
 // Unlike a float, a pair can hold NaN and still be above or below another.
-pub fn pairs_by(
-  items: [Item<(Int, F64)>],
-  rise_to: Map<(Int, Int, u64), (Int, F64)>,
-  fall_from: Map<(Int, Int, u64), (Int, F64)>,
-) -> Profile<(Int, F64)> {
+pub data Pair { whole: Int, part: F64 }
+Pair is Ordered
+
+Pair is Keyed {
+  fn key(self) -> (Int, u64) { (@whole, @part.bits()) }
+}
+
+// The key is passed in, since a tuple can't be Keyed.
+fn highest_by_tables<V: Ordered + Plain>(
+  items: [Item<V>],
+  gaps: [Tables<V>],
+  key: pure fn(V) -> (Int, u64) uses nothing,
+) -> Profile<V> {
   claim never panics
   claim terminates
 
   lookahead.highest_by(
     items,
-    (gap, value) => rise_to.get((gap, value.0, value.1.bits())) else value,
-    (gap, value) => fall_from.get((gap, value.0, value.1.bits())) else value,
+    (gap, value) => gaps.get(gap)?.rise_to.get(key(value)) else value,
+    (gap, value) => gaps.get(gap)?.fall_from.get(key(value)) else value,
   )
+}
+
+pub fn ints_by(items: [Item<Int>], gaps: [Tables<Int>]) {
+  _ = highest_by_tables(items, gaps, value => value.key())
+}
+
+pub fn floats_by(items: [Item<F64>], gaps: [Tables<F64>]) {
+  _ = highest_by_tables(items, gaps, value => value.key())
+}
+
+pub fn narrow_floats_by(items: [Item<F32>], gaps: [Tables<F32>]) {
+  _ = highest_by_tables(items, gaps, value => value.key())
+}
+
+pub fn pairs_by(items: [Item<(Int, F64)>], gaps: [Tables<(Int, F64)>]) {
+  _ = highest_by_tables(items, gaps, ((whole, part)) => Pair { whole, part }.key())
 }
 
 // The package's claims measure a step with its own `plus`. So these three say the main rules again

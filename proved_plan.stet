@@ -138,31 +138,6 @@ fn fall_amount<V: Level>(gaps: [Amounts<V>], gap: Size) -> V {
   if gap < gaps.size { gaps[gap].fall } else { 0 }
 }
 
-// What the caller's functions answer at one gap, for each value that they're asked about.
-pub data Tables<V> { rise_to: Map<(Int, u64), V>, fall_from: Map<(Int, u64), V> }
-
-trait Keyed: Ordered + Plain { key(self) -> (Int, u64) uses nothing }
-
-Int is Keyed {
-  fn key(self) -> (Int, u64) { (self, 0) }
-}
-
-F64 is Keyed {
-  fn key(self) -> (Int, u64) { (0, @bits()) }
-}
-
-F32 is Keyed {
-  fn key(self) -> (Int, u64) { (0, @bits()) }
-}
-
-// Unlike a float, this can hold NaN and still be above or below another.
-pub data Pair { whole: Int, part: F64 }
-Pair is Ordered
-
-Pair is Keyed {
-  fn key(self) -> (Int, u64) { (@whole, @part.bits()) }
-}
-
 fn rise_by_table<V: Keyed>(gap: Tables<V>, before: V) -> V {
   gap.rise_to.get(before.key()) else before
 }
