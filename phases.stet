@@ -1,4 +1,12 @@
 // Divides a profile into stretches in which the value rises, holds or falls.
+//
+// The rule comes in two shapes. `divide` has the whole list, and runs along each phase in a tight
+// loop. A running plan has let go of the items that it handed out, so it keeps an `Open` phase and
+// extends that a gap at a time. `divide` could do the same, but `highest` would then do 15 to 25%
+// more work.
+//
+// Proofs keep the two alike. `divide` claims rules.are_phases_of, and a plan claims to hand out the
+// phases that meet that rule. tests/plan_whole.tests compares them too.
 import ./lookahead { Settled }
 import ./rules { are_phases_of, covers, describes, is_complete, names_first_ceiling }
 
@@ -24,11 +32,11 @@ pub fn divide<V: Ordered>(values: [V], causes: [Size]) -> List<Phase> {
     decreases values.size - first
 
     phase = if values[first] < values[first + 1] {
-      rise_from(values, causes, first)
+      rising_phase(values, causes, first)
     } else if values[first] > values[first + 1] {
-      fall_from(values, causes, first)
+      falling_phase(values, causes, first)
     } else {
-      hold_from(values, causes, first)
+      holding_phase(values, causes, first)
     }
 
     phases.push(phase)
@@ -39,7 +47,7 @@ pub fn divide<V: Ordered>(values: [V], causes: [Size]) -> List<Phase> {
 }
 
 // A step up is explained by what holds down its start. Its end may just be the next ceiling.
-fn rise_from<V: Ordered>(values: [V], causes: [Size], first: Size) -> Phase {
+fn rising_phase<V: Ordered>(values: [V], causes: [Size], first: Size) -> Phase {
   require first + 1 < values.size, causes.size == values.size
   claim result.first == first and first < result.last < values.size
   claim is_complete(result, values, causes)
@@ -54,8 +62,8 @@ fn rise_from<V: Ordered>(values: [V], causes: [Size], first: Size) -> Phase {
   Phase { direction: :rising, first, last, cause }
 }
 
-// Likewise, a step down is explained by what holds down its end.
-fn fall_from<V: Ordered>(values: [V], causes: [Size], first: Size) -> Phase {
+// A step down is explained by what holds down its end.
+fn falling_phase<V: Ordered>(values: [V], causes: [Size], first: Size) -> Phase {
   require first + 1 < values.size, causes.size == values.size
   claim result.first == first and first < result.last < values.size
   claim is_complete(result, values, causes)
@@ -72,7 +80,7 @@ fn fall_from<V: Ordered>(values: [V], causes: [Size], first: Size) -> Phase {
 
 // Each item along a level ceiling is its own cause, so a hold isn't split where the cause changes.
 // It names its first item that's at its own ceiling, or else what holds down its start.
-fn hold_from<V: Ordered>(values: [V], causes: [Size], first: Size) -> Phase {
+fn holding_phase<V: Ordered>(values: [V], causes: [Size], first: Size) -> Phase {
   require first + 1 < values.size, causes.size == values.size
   claim result.first == first and first < result.last < values.size
   claim is_complete(result, values, causes)
