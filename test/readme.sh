@@ -1,7 +1,7 @@
 #!/bin/sh
-# Runs each program in README.md, in a project that has added the package. Where a block of text
-# follows a program, that has to be just what it prints. It also checks what README.md says of the
-# two declarations about panics.
+# Runs each program in README.md, in a project that has added the package. A block of text has to
+# follow each, and be just what it prints. It also checks what README.md says of the two
+# declarations about panics.
 set -eu
 
 package=$PWD
@@ -21,12 +21,12 @@ cd user
 stet add "$package" you/lookahead
 for example in ../example*.txt; do
   cp "$example" src/main.stet
-  stet build src/main.stet -o user
-  ./user >"${example%.txt}.got"
-done
+  stet run src/main.stet >output
+  diff "${example%.txt}.out" output
 
-for expected in ../example*.out; do
-  diff "$expected" "${expected%.out}.got"
+  stet build src/main.stet -o user
+  ./user >output
+  diff "${example%.txt}.out" output
 done
 
 release_under() {
