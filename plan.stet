@@ -1,7 +1,8 @@
 // Plans a list that's still arriving. Adding an item takes one step of the forward sweep, and the
 // backward sweep runs over just the items that are being handed out.
 //
-// This file has the plan and its calls. The types that they return and their workings are in plan/.
+// This file has the plan and its calls. The types that they return and their workings are in plan/,
+// and the words of their claims are in plan_promises.stet.
 part of lookahead
 
 // G is what each gap brings, such as its Amounts or a distance.
@@ -25,7 +26,7 @@ pub type Plan<V: Ordered + Plain, G: Owned> {
   open: phases.Open? = none,  // The phase that ends at the last item handed out.
   is_finished: Bool = false,
 
-  // This is only for the claims, whose terms are in plan_promises.stet. It takes no memory.
+  // This is only for the claims, and takes no memory.
   history: ProofOnly<History<V, G>> = proof_only(History {}),
 }
   where gaps.size == max(window.size - 1, 0),

@@ -1,6 +1,7 @@
 // What a running plan promises its caller, in the words that the claims in plan.stet and
 // proved_plan.stet use. None of this is compiled. It builds on plan_rules.stet, and the proofs' own
-// workings are in proofs/.
+// workings are in proofs/. A limit's answer is none if it's bad, and proved_plan.stet claims just
+// when that is.
 part of lookahead
 
 // --- After any calls ---

@@ -222,17 +222,8 @@ pub spec fn Whole.is_exact<V: Ordered + Plain, G: Owned>(self, limits: Limits<V,
     and (last < 0
       or (identical(@risen[0], @items[0].ceiling) and identical(@values[last], @risen[last])))
     and every at, gap in @gaps {
-      is_full_step(
-        @risen[at],
-        @risen[at + 1],
-        limits.rise_to(gap, @risen[at]),
-        @items[at + 1].ceiling,
-      )
-        and is_full_step(
-          @values[at + 1],
-          @values[at],
-          limits.fall_from(gap, @values[at + 1]),
-          @risen[at],
-        )
+      (before, after) = (@risen[at], @values[at + 1])
+      is_full_step(before, @risen[at + 1], limits.rise_to(gap, before), @items[at + 1].ceiling)
+        and is_full_step(after, @values[at], limits.fall_from(gap, after), before)
     }
 }
