@@ -88,15 +88,7 @@ proof fn way_down_is_under_window<V: Ordered + Plain, G: Owned>(
       most < plan.window[at + 1].value
     }
   } by {
-    start = plan.start()
-    cause_is_passed_back(whole, start, start + at + 1)
-    prove plan.rises_like(0, whole)
-    prove every i, entry in plan.window { whole.items[start + i].ceiling <= entry.ceiling }
     ramp_is_under_window(plan, at, whole)
-    prove most <= whole.values[start + at + 1]
-    prove most < plan.window[at].value
-    prove most < plan.window[at + 1].ceiling
-    prove plan.is_risen_from(plan.window[at], at + 1, plan.window[at + 1])
   }
 }
 

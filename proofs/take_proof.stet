@@ -91,8 +91,6 @@ proof fn checked_items_still_wait<V: Ordered + Plain, G: Owned>(
     }
   } by {
     here = plan.start() + at
-    prove worst == whole.values[here]
-    prove plan.is_lowest_by(plan.checked, whole)
     prove every earlier in plan.handed_out..here {
       whole.causes[earlier] == whole.causes[here]
     } by {
@@ -212,7 +210,6 @@ proof fn last_item_is_anchored<V: Ordered + Plain, G: Owned>(plan: Plan<V, G>) {
       plan.is_anchored(plan.window.size, whole) and plan.follows_phases(whole)
     }
   } by {
-    prove plan.could_lower_to(whole) and plan.is_in_time(whole)
     follows_while_shared(plan, plan.window.size, whole)
   }
 }

@@ -177,6 +177,4 @@ internal proof fn right_plan_agrees<V: Ordered + Plain, G: Owned>(
     whole.causes == profile.causes,
     whole.phases == profile.phases
   claim plan.agrees(whole.items, profile)
-
-  prove plan.could_lower_to(whole) and plan.is_in_time(whole)
 }
