@@ -53,10 +53,17 @@ pub fn start_plan_by<V: Ordered + Plain, G: Owned>(
   empty_plan(lowest, Limits { rise_to: ask(rise_to, _, _), fall_from: ask(fall_from, _, _) })
 }
 
+const first_room = 8
+
 fn empty_plan<V: Ordered + Plain, G: Owned>(lowest: V, take limits: Limits<V, G>) -> Plan<V, G>
     fails PlanProblem {
   if lowest != lowest { fail :lowest_not_a_number }
-  Plan { lowest, limits }
+
+  // A short plan would otherwise spend much of its time growing these lists from nothing.
+  var plan = Plan { lowest, limits }
+  plan.window.reserve(first_room)
+  plan.gaps.reserve(first_room)
+  plan
 }
 
 // The number of items that have been added, and not yet handed out.
